@@ -10,3 +10,37 @@ pub fn hop(aircraft: Str, crew: Str, departure: Int, late: Int = 0, en_route: In
     actual: Times { departure: departure + late, arrival: departure + 60 + late + en_route },
   }
 }
+
+// Two planes that swap crews, in the order that they left. With the usual turns:
+//   0. B10   leaves 5 late, which its next turn absorbs.
+//   1. A0    leaves 60 late.
+//   2. B110  waits 35 for crew x from A0.
+//   3. A100  waits 50 for its plane from A0, adds 10, and loses 15 on the way.
+//   4. A220  waits 45 for its plane: 30 that started with A0, and 15 with A100.
+//   5. B300  has time to recover, and then leaves 8 late.
+pub fn morning() -> List<Flight> {
+  [
+    hop("B", "y", 10, late: 5),
+    hop("A", "x", 0, late: 60),
+    hop("B", "x", 110, late: 35),
+    hop("A", "y", 100, late: 60, en_route: 15),
+    hop("A", "y", 220, late: 45),
+    hop("B", "x", 300, late: 8),
+  ]
+}
+
+type Name = a | b | c
+type Lateness = Int where -20 <= it <= 150
+
+// There are few names and hours to draw from, so that flights connect, overlap and tie.
+pub data Drawn { aircraft: Name, crew: Name?, slot: u8, late: Lateness, en_route: Lateness }
+
+pub fn Drawn.flight(self) -> Flight {
+  hop(
+    @aircraft.name,
+    @crew?.name else "",
+    Int(@slot) % 16 * 50,
+    late: @late,
+    en_route: @en_route / 4,
+  )
+}
