@@ -1,0 +1,110 @@
+// Ranks the original delays by the minutes of departure delay that each one caused.
+import ./period { Period }
+import ./shares { Share }
+import ./week { Leg, Week }
+
+// There are two things to ask about a period. `started` takes the delays that began in it, and
+// follows them to their end. `felt` takes its late departures, and follows them back.
+pub type Scope = started | felt
+
+// `own` is the flight's new delay at the gate, and `knock_on` is what others inherited from it.
+pub data Cause { origin: Size, own: Int, knock_on: Int = 0, flights_hit: Int = 0 }
+
+pub fn Cause.total(self) -> Int { @own + @knock_on }
+
+pub fn rank(week: Week, period: Period, scope: Scope) -> List<Cause> {
+  claim every at in 1..result.size { caused(result[at - 1]) >= caused(result[at]) }
+  claim every cause in result { is_exact(cause, week.legs, period, scope) }
+  claim every cause in result { scope == :felt or period.has(week.legs[cause.origin].flight) }
+
+  // Every minute of delay that was felt in the period is put down to a cause, and only once.
+  claim if scope == :felt {
+    result.sum(caused) == week.legs.sum(leg => delay_in(period, leg))
+  }
+
+  all_causes(week, period, scope)
+    .filter(it => it.total() != 0 and (scope == :felt or period.has(week.legs[it.origin].flight)))
+    .sorted_by(it => -it.total())
+}
+
+// Returns a cause for each leg, including those that caused nothing.
+fn all_causes(week: Week, period: Period, scope: Scope) -> List<Cause> {
+  claim every cause in result { is_exact(cause, week.legs, period, scope) }
+  claim if scope == :felt {
+    result.sum(caused) == week.legs.sum(leg => delay_in(period, leg))
+  }
+
+  legs = week.legs
+  var causes = List.filled_by(legs.size, origin => Cause { origin, own: 0 })
+  for at, leg in legs {
+    invariant causes.size == legs.size
+    invariant every i in 0..legs.size {
+      causes[i].origin == i
+        and causes[i].knock_on == traced_to(i, legs[..at], period, scope)
+        and causes[i].own == if i < at { new_in(period, legs[i]) } else { 0 }
+    }
+
+    invariant if scope == :felt {
+      causes.sum(caused) == legs[..at].sum(it => delay_in(period, it))
+    }
+
+    is_inside = period.has(leg.flight)
+    if is_inside { causes[at].own = leg.split.new }
+    if is_inside or scope == :started { charge(edit causes, leg.shares) }
+  }
+
+  causes
+}
+
+fn charge(edit causes: List<Cause>, shares: [Share]) {
+  claim causes.size == old causes.size
+  claim causes.sum(caused) == (old causes).sum(caused) + shares.sum(it => it.minutes)
+  claim every i in 0..causes.size { has_grown((old causes)[i], causes[i], owed_to(i, shares)) }
+
+  for at, share in shares {
+    invariant causes.size == old causes.size
+    invariant causes.sum(caused) == (old causes).sum(caused) + shares[..at].sum(it => it.minutes)
+    invariant every i in 0..causes.size {
+      has_grown((old causes)[i], causes[i], owed_to(i, shares[..at]))
+    }
+
+    edit cause = causes[share.origin]
+    cause.knock_on += share.minutes
+    cause.flights_hit += 1
+  }
+}
+
+spec fn is_exact(cause: Cause, legs: [Leg], period: Period, scope: Scope) -> Bool {
+  cause.origin < legs.size
+    and cause.own == new_in(period, legs[cause.origin])
+    and cause.knock_on == traced_to(cause.origin, legs, period, scope)
+}
+
+spec fn traced_to(origin: Int, legs: [Leg], period: Period, scope: Scope) -> Int {
+  legs.sum(leg => if scope == :started or period.has(leg.flight) {
+    owed_to(origin, leg.shares)
+  } else {
+    0
+  })
+}
+
+spec fn owed_to(origin: Int, shares: [Share]) -> Int {
+  shares.sum(share => if share.origin == origin { share.minutes } else { 0 })
+}
+
+spec fn caused(cause: Cause) -> Int { cause.own + cause.knock_on }
+
+spec fn new_in(period: Period, leg: Leg) -> Int {
+  if period.has(leg.flight) { leg.split.new } else { 0 }
+}
+
+spec fn delay_in(period: Period, leg: Leg) -> Int {
+  delay = max(0, leg.flight.actual.departure - leg.flight.planned.departure)
+  if period.has(leg.flight) { delay } else { 0 }
+}
+
+spec fn has_grown(before: Cause, after: Cause, minutes: Int) -> Bool {
+  after.origin == before.origin
+    and after.own == before.own
+    and after.knock_on == before.knock_on + minutes
+}
