@@ -1,0 +1,43 @@
+// The flights that one flight's delay came down through, and those that it was passed on to.
+import ./week { Week }
+
+pub type Kin = stranger | ancestor | chosen | descendant
+
+// Returns how each leg of the week is related to the chosen one.
+pub fn kin_of(week: Week, chosen: Size) -> List<Kin> {
+  require chosen < week.legs.size
+  claim result.size == week.legs.size
+  claim every at in 0..result.size { (result[at] == :chosen) == (at == chosen) }
+  claim every at in 0..result.size { (result[at] == :ancestor) == descends(week, chosen, at) }
+  claim every at in 0..result.size { (result[at] == :descendant) == descends(week, at, chosen) }
+
+  List.filled_by(week.legs.size, at => {
+    if at == chosen { return Kin.chosen }
+    if is_below(week, chosen, at) { return Kin.ancestor }
+    if is_below(week, at, chosen) { Kin.descendant } else { Kin.stranger }
+  })
+}
+
+fn is_below(week: Week, child: Size, elder: Size) -> Bool {
+  require child < week.legs.size
+  claim result == descends(week, child, elder)
+
+  var at = child
+  while at > elder {
+    invariant at < week.legs.size and descends(week, at, elder) == descends(week, child, elder)
+
+    at = week.legs[at].parent() else return false
+    if at == elder { return true }
+  }
+
+  false
+}
+
+spec fn descends(week: Week, child: Size, elder: Size) -> Bool {
+  require child < week.legs.size
+  decreases child
+  claim if result { elder < child }
+
+  source = week.legs[child].split.source else return false
+  source.leg == elder or descends(week, source.leg, elder)
+}
