@@ -1,0 +1,167 @@
+// Reads flights from CSV, or from cells that were copied out of a spreadsheet.
+import csv
+import time
+import ../rules/flight { Flight, Minute, Times }
+import ../rules/period { day }
+import ./columns { Column, column_headed }
+import ./written_time { WrittenTime, read_time }
+
+// A time this far from the rest is surely a slip, and would stretch the timeline out of all use.
+const farthest_days = 31
+
+pub data Problem { line: Size, message: Text }
+
+// Each row under the headings becomes either a flight or a problem.
+pub data Sheet { flights: List<Flight> = [], problems: List<Problem> = [], is_utc: Bool = false }
+
+data Row { line: Size, flight: Flight, has_offsets: Bool }
+type Cells = Map<Column, Text>
+type Unreadable { why: Text }
+
+pub fn read_sheet(text: Str) -> Sheet {
+  read_rows(text) catch failure {
+    problem = match failure {
+      csv.ParseError(it) => Problem {
+        line: it.line,
+        message: "This isn't valid CSV: {it.kind.message()}.",
+      }
+      Unreadable(it) => Problem { line: 1, message: it.why }
+    }
+
+    Sheet { problems: [problem] }
+  }
+}
+
+fn read_rows(text: Str) -> Sheet {
+  separator = csv.guess_separator(text)
+  repaired =
+    csv.repair(text, separator, csv.Leniency { quotes: :allow_bare, trim_around_quotes: true })
+  var reader = csv.reader(repaired, separator)
+  if not reader.next() { return Sheet {} }
+
+  columns = read_headings(reader.row)
+  var rows = List<Row>(), problems = List<Problem>()
+  while reader.next() {
+    if reader.row.all(cell => cell.is_blank()) { continue }
+    row = read_row(reader.line, cells_of(reader.row, columns)) catch failure {
+      problems.push(Problem { line: reader.line, message: failure.why })
+      continue
+    }
+
+    rows.push(row)
+  }
+
+  keep_those_that_fit(rows, problems)
+}
+
+fn read_headings(headings: [Text]) -> List<Column?> {
+  columns = headings.map(heading => column_headed(heading))
+  missing = Column.all.filter(it => it.is_needed and not columns.has(it)).map(it => it.label())
+  if not missing.is_empty() {
+    fail Unreadable { why: "The first row has no heading for: {missing.join(", ")}." }
+  }
+
+  if Column.all.first_where(it => columns.count(other => other == it) > 1) is some(repeated) {
+    fail Unreadable { why: "More than one heading means “{repeated.label()}”." }
+  }
+
+  columns
+}
+
+fn cells_of(texts: [Text], columns: [Column?]) -> Cells {
+  var cells = Cells()
+  for at, text in texts {
+    if text.is_blank() { continue }
+    if at >= columns.size {
+      fail Unreadable { why: "It has more cells than there are headings." }
+    }
+
+    if columns[at] is some(column) { cells[column] = text.trim() }
+  }
+
+  cells
+}
+
+fn read_row(line: Size, cells: Cells) -> Row {
+  (due_out, due_in) = (time_in(cells, :planned_departure), time_in(cells, :planned_arrival))
+  if not cells.has(:actual_departure) and not cells.has(:actual_arrival) {
+    fail Unreadable { why: "It has no actual times, so it's taken as canceled." }
+  }
+
+  (left, arrived) = (time_in(cells, :actual_departure), time_in(cells, :actual_arrival))
+  if [due_in, left, arrived].any(it => it.has_offset != due_out.has_offset) {
+    fail Unreadable { why: "Only some of its times have an offset from UTC." }
+  }
+
+  date = due_out.date
+    else time.Date.parse(cells.get(:date) else "")
+    else fail Unreadable { why: "Its planned departure needs a date, such as 2027-01-05." }
+  planned = times("planned", due_out.on(date), due_in)
+  flight = Flight {
+    number: needed(cells, :flight),
+    aircraft: needed(cells, :aircraft).upper_ascii(),
+    crew: (cells.get(:crew) else "").upper_ascii(),
+    from: (cells.get(:from) else "").upper_ascii(),
+    to: (cells.get(:to) else "").upper_ascii(),
+    planned,
+    actual: times("actual", left.following(planned.departure), arrived),
+    note: cells.get(:note) else "",
+  }
+
+  Row { line, flight, has_offsets: due_out.has_offset }
+}
+
+fn needed(cells: Cells, column: Column) -> Text {
+  cells.get(column) else fail Unreadable { why: "It has no {column.label()}." }
+}
+
+fn time_in(cells: Cells, column: Column) -> WrittenTime {
+  text = needed(cells, column)
+  read_time(text) else fail Unreadable {
+    why: "Its {column.label()}, “{text}”, isn't a time such as 2027-01-05 06:30 or 06:30.",
+  }
+}
+
+fn times(kind: Str, departure: Minute, written_arrival: WrittenTime) -> Times {
+  arrival = written_arrival.following(departure)
+  if arrival <= departure {
+    fail Unreadable { why: "Its {kind} arrival isn't after its departure." }
+  }
+
+  Times { departure, arrival }
+}
+
+// Some rows read well by themselves, and only look wrong beside the others.
+fn keep_those_that_fit(rows: [Row], take problems: List<Problem>) -> Sheet {
+  in_order = rows.sorted_by(row => row.flight.planned.departure)
+  middle = in_order.get(rows.size / 2)?.flight.planned.departure else 0
+  is_utc = rows.count(row => row.has_offsets) * 2 > rows.size
+
+  var flights = List<Flight>(), seen = Set<(Text, Text, Minute)>()
+  for row in rows {
+    flight = row.flight
+    identity = (flight.number, flight.aircraft, flight.planned.departure)
+    message = if row.has_offsets != is_utc {
+      "Either all the rows need offsets from UTC, or none."
+    } else if is_far_from(middle, flight) {
+      "It has a time that's over {farthest_days} days from the middle of the other flights."
+    } else if seen.has(identity) {
+      "It repeats an earlier row's flight."
+    } else {
+      seen.add(identity)
+      flights.push(flight)
+      continue
+    }
+
+    problems.push(Problem { line: row.line, message })
+  }
+
+  Sheet { flights, problems: problems.sorted_by(it => it.line), is_utc }
+}
+
+fn is_far_from(middle: Minute, flight: Flight) -> Bool {
+  reach = farthest_days * day
+  [flight.planned, flight.actual].any(
+    it => it.departure < middle - reach or it.arrival > middle + reach
+  )
+}
