@@ -1,0 +1,91 @@
+// Flies Tern Air's timetable for a week, through some bad weather and everyday mishaps.
+import random { Rng }
+import time
+import ../rules/flight { Flight, Minute, Times }
+import ../rules/period { day, hour }
+import ./timetable { hub, invent_timetable }
+
+pub table Story | title: Str            | seed: Int {
+  fog           | "A foggy Tuesday"     | 3
+  storms        | "Storms in the south" | 8
+  calm          | "An ordinary week"    | 5
+}
+
+const monday = time.Date { year: 2027, month: 1, day: 4 }.day_number() * day
+
+const mishaps: List<Text> = [
+  "Technical fault", "Missing passenger", "Late bags", "Air traffic slot", "De-icing",
+  "Late fuel truck",
+]
+
+// While it lasts, departures wait for it to clear, and arrivals have to hold.
+data Weather { name: Text, airports: List<Text>, start: Minute, end: Minute }
+
+fn weather_in(story: Story) -> Weather? {
+  (tuesday, thursday) = (monday + day, monday + 3 * day)
+  match story {
+    :fog => Weather {
+      name: "Fog",
+      airports: [hub],
+      start: tuesday + 5 * hour,
+      end: tuesday + 7 * hour + 50,
+    }
+    :storms => Weather {
+      name: "Storms",
+      airports: ["AMS", "BRS", "CDG", "LCY", "SOU"],
+      start: thursday + 11 * hour,
+      end: thursday + 14 * hour,
+    }
+    :calm => none
+  }
+}
+
+// A story gives the same week every time.
+pub fn invent_week(story: Story) -> List<Flight> {
+  var rng = random.new(story.seed)
+  timetable = invent_timetable(edit rng)
+  weather = weather_in(story)
+
+  var flights = List<Flight>(), ready_at = Map<Text, Minute>()
+  for midnight in monday..monday + 7 * day by day {
+    for usual in timetable {
+      planned = Times {
+        departure: midnight + usual.planned.departure,
+        arrival: midnight + usual.planned.arrival,
+      }
+
+      ready = max(ready_at.get(usual.aircraft) else 0, ready_at.get(usual.crew) else 0)
+      flight = fly(edit rng, Flight { ..usual, planned }, ready, weather)
+      ready_at[flight.aircraft] = flight.actual.arrival + 30
+      ready_at[flight.crew] = flight.actual.arrival + 25
+      flights.push(flight)
+    }
+  }
+
+  flights
+}
+
+fn fly(edit rng: Rng, flight: Flight, ready: Minute, weather: Weather?) -> Flight {
+  var departure = max(flight.planned.departure - rng.below(4), ready), note = ""
+  if weather is some(bad) and bad.affects(flight.from, departure) {
+    departure = bad.end + rng.below(50)
+    note = "{bad.name} at {flight.from}"
+  } else if rng.chance(0.035) {
+    departure += rng.between(15, 60)
+    note = mishaps[rng.below(mishaps.size)]
+  } else if rng.chance(0.2) {
+    departure += rng.between(2, 10)
+  }
+
+  var arrival = departure + flight.planned.arrival - flight.planned.departure + rng.between(-6, 3)
+  if weather is some(bad) and bad.affects(flight.to, arrival) {
+    arrival += rng.between(15, 35)
+    if note.is_empty() { note = "Held over {flight.to}" }
+  }
+
+  Flight { ..flight, actual: Times { departure, arrival }, note }
+}
+
+fn Weather.affects(self, airport: Str, at: Minute) -> Bool {
+  @airports.has(airport) and @start <= at < @end
+}
