@@ -1,0 +1,7 @@
+.ruler, .plot { position: relative; margin-left: var(--lane-label) }
+.ruler { height: 1.5rem; overflow: hidden }
+.scroller { max-height: max(26rem, 100dvh - 31rem); overflow: hidden auto; border-top: 1px solid var(--border) }
+
+.tick, .gridline { position: absolute; top: 0; bottom: 0; border-left: 1px solid var(--border) }
+.tick { padding: .2rem .3rem; font-size: .72rem; white-space: nowrap; color: var(--muted-foreground) }
+.midnight { border-color: var(--input); color: var(--foreground); font-weight: 600 }

@@ -1,0 +1,41 @@
+// How times, minutes and flights are put in words.
+import time
+import ./rules/flight { Flight, Minute }
+import ./rules/period { day, hour }
+import ./rules/week { Leg }
+
+const weekdays: List<Text> = ["Mon", "Tue", "Wed", "Thu", "Fri", "Sat", "Sun"]
+
+pub fn date_of(at: Minute) -> time.Date { time.Date.from_day_number(at.floor_div(day)) }
+
+pub fn clock(at: Minute) -> Text {
+  "{(at.floor_mod(day) / hour).zero_pad(2)}:{at.floor_mod(hour).zero_pad(2)}"
+}
+
+pub fn short_day(at: Minute) -> Text { "{weekdays[date_of(at).weekday() - 1]} {date_of(at).day}" }
+
+pub fn long_day(at: Minute) -> Text {
+  "{short_day(at)} {time.month_names[date_of(at).month - 1][..3]}"
+}
+
+pub fn minutes(count: Int) -> Text { "{count.with_commas()} min" }
+
+pub fn route(flight: Flight) -> Text {
+  if flight.from.is_empty() and flight.to.is_empty() { "" } else { "{flight.from}–{flight.to}" }
+}
+
+// A flight's number comes round again each day, so it takes the planned time to tell which it is.
+pub fn name(flight: Flight) -> Text { "{flight.number}, {due(flight)}" }
+
+pub fn due(flight: Flight) -> Text {
+  "{short_day(flight.planned.departure)} {clock(flight.planned.departure)}"
+}
+
+pub fn verdict(leg: Leg) -> Text {
+  delay = leg.flight.delay()
+  if delay == 0 { return "Left on time." }
+  source = leg.split.source else return "Left {minutes(delay)} late, all of it new."
+  "Left {minutes(delay)} late: {leg.split.inherited} inherited from its {source.resource.name} and {leg.split.new} new."
+}
+
+expect (long_day(-1), clock(-1)) == ("Wed 31 Dec", "23:59")
