@@ -3,7 +3,7 @@
 @palette { color: #1f5fae; gray: cool; buttons: ink }
 
 :root { --lane-label: 4rem; --radius: 8px }
-body { background: var(--sidebar); font-variant-numeric: tabular-nums }
+body { min-height: 100dvh; background: var(--sidebar); font-variant-numeric: tabular-nums }
 
 /* Each kind of minute has one color all over the page, which its class puts in --tone. */
 .new { --tone: light-dark(#e2620c, #ff9447) }

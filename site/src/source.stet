@@ -1,9 +1,39 @@
 // The flights that are open, and what's worked out from them.
-import ./input/invented { invent_week }
+import json { Json }
+import storage
+import ./input/invented { Story, invent_week }
+import ./input/sheet { Sheet, read_sheet }
 import ./rules/lanes { lanes_of }
 import ./rules/totals { whole_days }
 import ./rules/week { Turns, Week }
 
-pub live week = Week(invent_week(:fog), Turns {})
+// What was pasted is kept while an invented week is open, so that it's there to come back to.
+pub data Settings { story: Story = :fog, pasted: Text = "", shows_pasted: Bool = false }
+Settings is Json
+
+live saved = storage.slot("knock-on", Settings {})
+
+// Each tab has its own copy, so that another can't swap the week in the middle of an analysis.
+pub var settings = @saved.value
+
+pub live title: Text = if @settings.shows_pasted { "Your flights" } else { @settings.story.title }
+
+pub live sheet = if @settings.shows_pasted {
+  read_sheet(@settings.pasted)
+} else {
+  Sheet { flights: invent_week(@settings.story) }
+}
+
+pub live week = Week(@sheet.flights, Turns {})
 pub live days = whole_days(@week)
 pub live lanes = lanes_of(@week)
+
+pub fn open_story(story: Story) {
+  @settings = Settings { ..@settings, story, shows_pasted: false }
+  @saved.change(it => it = Settings { ..it, story, shows_pasted: false })
+}
+
+pub fn open_pasted(take pasted: Text) {
+  @settings = Settings { ..@settings, pasted, shows_pasted: true }
+  @saved.change(it => it = Settings { ..it, pasted, shows_pasted: true })
+}

@@ -1,0 +1,54 @@
+// The page's title, and the ways to open a week.
+import icons { Icon }
+import widgets/menus
+import ../input/invented { Story }
+import ../source
+import ./paste { PasteDialog }
+
+pub view Masthead() {
+  <header class="masthead">
+    <h1><Icon name={icons.plane_takeoff}/>"Knock-On"</h1>
+    <p class="muted">"Every late departure, traced to the delay that started it"</p>
+    <div class="row"><WeekMenu/><PasteButton/></div>
+  </header>
+}
+
+view WeekMenu() {
+  settings = source.settings
+
+  <menus.Select aria-label="Week">
+    view label() { <Icon name={icons.calendar_days}/> {source.title} }
+    for story in Story.all {
+      <menus.Option
+        selected={not settings.shows_pasted and settings.story == story}
+        on.click={source.open_story(story)}
+      >
+        "{story.title} (invented)"
+      </menus.Option>
+    }
+    if not settings.pasted.is_empty() {
+      <menus.Option selected={settings.shows_pasted} on.click={source.open_pasted(settings.pasted)}>
+        "Your flights"
+      </menus.Option>
+    }
+  </menus.Select>
+}
+
+view PasteButton() {
+  var is_open = false
+
+  // The draft outlives the dialog, so that a stray click outside it loses nothing.
+  var draft = source.settings.pasted
+
+  fn trace_draft() {
+    source.open_pasted(@draft)
+    @is_open = false
+  }
+
+  <button class="primary" on.click={@is_open = true}>
+    <Icon name={icons.clipboard_paste}/>"Paste flights"
+  </button>
+  if @is_open {
+    <PasteDialog text={edit @draft} on.trace={trace_draft()} on.close={@is_open = false}/>
+  }
+}

@@ -1,0 +1,65 @@
+import test_tabs { css, open_tab }
+import ./steps { headings, open_example, paste_field, trace_rows }
+
+with test_tabs
+
+const one_flight = "Z1,N1,,2027-03-01 10:00,11:00,10:20,11:20"
+
+test "pasted flights outlast a reload, and a visit to an invented week" {
+  tab = open_example()
+  tab.reload()
+  expect tab.texts(css(".aircraft")) == ["G-ONE", "G-TWO"]
+  tab.click("Week")
+  tab.click("Storms in the south (invented)")
+  tab.reload()
+  expect tab.is_visible("Storms in the south") and tab.count(css(".aircraft")) == 12
+  tab.click("Week")
+  tab.click("Your flights")
+  expect tab.texts(css(".aircraft")) == ["G-ONE", "G-TWO"]
+}
+
+test "the dialog says what it will leave out, and closing it keeps the draft and the week" {
+  tab = open_tab("/")
+  tab.click("Paste flights")
+  expect tab.is_disabled("Trace the delays")
+  draft = "{headings}\n{one_flight}\nZ2,N1,,2027-03-01 12:00,13:00,,"
+  tab.type(paste_field, draft)
+  expect tab.is_visible("Found 1 flight. 1 has no crew to follow. 1 row will be left out:")
+  expect tab.texts(css(".problems li"))
+    == ["Line 3. It has no actual times, so it's taken as canceled."]
+  tab.click("Cancel")
+  expect tab.count(css(".aircraft")) == 12
+  tab.click("Paste flights")
+  expect tab.value(paste_field) == draft
+}
+
+test "a file can be dropped in, unless it isn't text" {
+  tab = open_tab("/")
+  tab.add_file("week.xlsx", "application/zip", [0x50, 0xff, 0xfe])
+  tab.add_file("week.csv", "text/csv", "{headings}\n{one_flight}".bytes)
+  tab.click("Paste flights")
+  tab.drop_files(css(".paste-zone"), ["week.xlsx"])
+  expect tab.is_visible("That file isn't UTF-8 text. Save it as CSV, or copy its cells.")
+  tab.drop_files(css(".paste-zone"), ["week.csv"])
+  tab.click("Trace the delays")
+  expect tab.texts(css(".aircraft")) == ["N1"]
+}
+
+test "flights open even if they can't be saved" {
+  tab = open_tab("/")
+  tab.set_storage_full(true)
+  trace_rows(tab, [one_flight])
+  expect tab.texts(css(".aircraft")) == ["N1"]
+}
+
+test "two tabs keep their own weeks, and one doesn't erase what the other pasted" {
+  other = open_tab("/")
+  tab = open_example()
+  other.click("Week")
+  other.click("An ordinary week (invented)")
+  expect tab.count(css(".aircraft")) == 2
+  other.reload()
+  other.click("Week")
+  other.click("Your flights")
+  expect other.count(css(".aircraft")) == 2
+}
