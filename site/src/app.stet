@@ -2,7 +2,7 @@ import site
 import widgets/tooltips
 import ./views/masthead { Masthead }
 import ./views/mix { Legend }
-import ./views/timeline { Timeline }
+import ./views/timeline { Timeline, ZoomButtons }
 
 const config = site.Config { base: "./" }
 
@@ -11,7 +11,9 @@ view Page() {
     <Masthead/>
     <main>
       <div class="work">
-        <section class="panel" aria-label="Flights"><header><Legend/></header><Timeline/></section>
+        <section class="panel" aria-label="Flights">
+          <header><Legend/><ZoomButtons/></header><Timeline/>
+        </section>
       </div>
     </main>
     <tooltips.Tooltips/>

@@ -4,6 +4,8 @@ import ./period { Period, day, hour }
 
 const tick_steps = [15, 30, hour, 2 * hour, 3 * hour, 6 * hour, 12 * hour, day, 2 * day, 7 * day]
 
+const shortest = F64(2 * hour)
+
 pub data Axis { start: F64, length: F64 }
 
 pub fn Axis.over(period: Period) -> Axis {
@@ -17,6 +19,26 @@ pub fn Axis.width_of(self, minutes: Int) -> F64 { F64(minutes) * 100.0 / @length
 
 pub fn Axis.shows(self, from: Minute, to: Minute) -> Bool {
   F64(to) > @start and F64(from) < @start + @length
+}
+
+pub fn Axis.can_zoom_in(self) -> Bool { @length > shortest }
+
+pub fn Axis.within(self, bounds: Period) -> Axis {
+  length = min(max(@length, shortest), F64(bounds.length()))
+  Axis { start: max(F64(bounds.start), min(@start, F64(bounds.end) - length)), length }
+}
+
+// Magnifies by `scale`, and brings the time that was at `from` to `to`. Those two are fractions of
+// the drawing's width.
+pub fn Axis.moved(self, from: F64, to: F64, scale: F64, bounds: Period) -> Axis {
+  if scale <= 0.0 { return Axis.over(bounds) }
+  length = Axis { start: @start, length: @length / scale }.within(bounds).length
+  Axis { start: @start + from * @length - to * length, length }.within(bounds)
+}
+
+// The minute that's this fraction of the way across, or else the one at the nearer edge.
+pub fn Axis.minute_at(self, fraction: F64) -> Minute {
+  whole(@start + (fraction * @length).clamp(0.0, @length - 1.0))
 }
 
 // Returns round times to label, of which there are about `most` at the most.

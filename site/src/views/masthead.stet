@@ -1,6 +1,7 @@
 // The page's title, and the ways to open a week.
 import icons { Icon }
 import widgets/menus
+import ../focus
 import ../input/invented { Story }
 import ../source
 import ./paste { PasteDialog }
@@ -21,13 +22,13 @@ view WeekMenu() {
     for story in Story.all {
       <menus.Option
         selected={not settings.shows_pasted and settings.story == story}
-        on.click={source.open_story(story)}
+        on.click={focus.open_story(story)}
       >
         "{story.title} (invented)"
       </menus.Option>
     }
     if not settings.pasted.is_empty() {
-      <menus.Option selected={settings.shows_pasted} on.click={source.open_pasted(settings.pasted)}>
+      <menus.Option selected={settings.shows_pasted} on.click={focus.open_pasted(settings.pasted)}>
         "Your flights"
       </menus.Option>
     }
@@ -41,7 +42,7 @@ view PasteButton() {
   var draft = source.settings.pasted
 
   fn trace_draft() {
-    source.open_pasted(@draft)
+    focus.open_pasted(@draft)
     @is_open = false
   }
 

@@ -5,3 +5,7 @@
 .tick, .gridline { position: absolute; top: 0; bottom: 0; border-left: 1px solid var(--border) }
 .tick { padding: .2rem .3rem; font-size: .72rem; white-space: nowrap; color: var(--muted-foreground) }
 .midnight { border-color: var(--input); color: var(--foreground); font-weight: 600 }
+
+.plot { cursor: grab; touch-action: pan-y; user-select: none; outline-offset: -2px }
+.corner { float: left; padding-top: .2rem; font-size: .72rem; font-weight: 600 }
+.zoom { display: flex; margin-left: auto }

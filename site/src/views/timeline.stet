@@ -1,5 +1,8 @@
 // The flights in their aircraft's lanes.
+import icons { Icon }
+import extra/gestures
 import ../focus
+import ../rules/axis { Axis }
 import ../rules/flight { Minute }
 import ../rules/period { day }
 import ../source
@@ -9,9 +12,10 @@ import ./lane { AircraftLane }
 pub view Timeline() {
   live ticks = focus.axis.ticks(12)
 
+  <div class="corner">{words.short_day(focus.axis.minute_at(0.0))}</div>
   <div class="ruler"><Ruler ticks={@ticks}/></div>
   <div class="scroller" id="lanes">
-    <div class="plot" id="plot">
+    <Plot>
       for tick in @ticks {
         <div
           class="gridline"
@@ -22,7 +26,70 @@ pub view Timeline() {
       <div>
         for lane in source.lanes row_height 34 { <AircraftLane lane={lane}/> }
       </div>
-    </div>
+    </Plot>
+  </div>
+}
+
+// The part that's dragged, pinched and scrolled sideways. Scrolling up and down is the browser's.
+view Plot(children: view()) {
+  var pointers = gestures.Pointers.new()
+
+  <div
+    class="plot"
+    id="plot"
+    role="group"
+    aria-label="Timeline. The left and right arrows pan it, and plus and minus zoom."
+    tabindex="0"
+    on.pointerdown={if event.button == 0 { @pointers.press(event) }}
+    on.pointermove={if @pointers.move(event) is some(motion) { follow(motion, event.width) }}
+    on.pointerup={@pointers.lift(event)}
+    on.pointercancel={@pointers.cancel(event)}
+    on.wheel={
+      if event.ctrl or event.meta or event.dx.abs() > event.dy.abs() {
+        event.prevent_default()
+        follow(gestures.wheel(event), event.width)
+      }
+    }
+    on.keydown={
+      if gestures.key(event, 100.0, 100.0) is some(motion) and motion.dy == 0.0 {
+        event.prevent_default()
+        follow(motion, 100.0)
+      }
+    }
+  >
+    children()
+  </div>
+}
+
+fn follow(motion: gestures.Motion, width: F64) {
+  if width > 0.0 {
+    focus.move((motion.x - motion.dx) / width, motion.x / width, motion.scale)
+  }
+}
+
+pub view ZoomButtons() {
+  shows_all = focus.axis == Axis.over(source.days)
+
+  <div class="zoom">
+    <button
+      class="ghost icon small"
+      aria-label="Zoom out"
+      disabled={shows_all}
+      on.click={focus.zoom(0.5)}
+    >
+      <Icon name={icons.zoom_out}/>
+    </button>
+    <button
+      class="ghost icon small"
+      aria-label="Zoom in"
+      disabled={not focus.axis.can_zoom_in()}
+      on.click={focus.zoom(2.0)}
+    >
+      <Icon name={icons.zoom_in}/>
+    </button>
+    <button class="ghost small" disabled={shows_all} on.click={focus.zoom(0.0)}>
+      "Fit all days"
+    </button>
   </div>
 }
 

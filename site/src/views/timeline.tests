@@ -1,0 +1,46 @@
+import test_tabs { BrowserTab, css }
+import ./steps { open_example }
+
+with test_tabs
+
+// Measures each element against the ruler, and returns its ends as minutes after 06:00.
+fn drawn_spans(tab: BrowserTab, selector: Str) -> List<Text> {
+  six = tab.bounding_box(css(".tick", text: "06:00")).x
+  pixels_a_minute = (tab.bounding_box(css(".tick", text: "12:00")).x - six) / 360.0
+  tab.bounding_boxes(css(selector)).map(box => {
+    [box.x, box.x + box.width].map(x => ((x - six) / pixels_a_minute).abs().to_fixed(0)).join("-")
+  })
+}
+
+test "bars and waits are drawn at their times, in their lanes and their colors" {
+  tab = open_example()
+  expect drawn_spans(tab, "[aria-label=G-ONE] .bar") == ["60-120", "160-235", "265-325"]
+  expect drawn_spans(tab, "[aria-label=G-TWO] .bar") == ["15-75", "145-205", "308-368"]
+  expect drawn_spans(tab, ".wait .new") == ["0-60", "150-160", "10-15", "300-308"]
+  expect drawn_spans(tab, ".wait .plane") == ["100-150", "220-265"]
+  expect drawn_spans(tab, ".wait .crew") == ["110-145"]
+  expect tab.texts(css(".bar.new .code")) == ["XY1"]
+  expect tab.texts(css(".bar.plane .code")) == ["XY3", "XY5"]
+  expect tab.texts(css(".bar.crew .code")) == ["XY4"]
+}
+
+test "the timeline follows a drag, and stops when it's let go" {
+  tab = open_example()
+  before = tab.bounding_box("XY3, Tue 5 07:40").x
+  tab.point_at(css("#plot"), 100.0, 10.0)
+  tab.pointer_down()
+  tab.point_at(css("#plot"), 180.0, 10.0)
+  tab.pointer_up()
+  tab.point_at(css("#plot"), 300.0, 10.0)
+  expect (tab.bounding_box("XY3, Tue 5 07:40").x - before).round() == 80.0
+}
+
+test "buttons and keys zoom" {
+  tab = open_example()
+  tab.click("Fit all days")
+  expect tab.texts(css(".tick"))[..2] == ["Tue 5", "02:00"] and tab.is_disabled("Zoom out")
+  tab.click("Zoom in")
+  expect tab.texts(css(".tick"))[..2] == ["06:00", "07:00"]
+  tab.press_in(css("#plot"), "0")
+  expect tab.is_disabled("Zoom out")
+}
