@@ -6,10 +6,17 @@
 body { min-height: 100dvh; background: var(--sidebar); font-variant-numeric: tabular-nums }
 
 /* Each kind of minute has one color all over the page, which its class puts in --tone. */
-.new { --tone: light-dark(#e2620c, #ff9447) }
-.plane { --tone: light-dark(#1d74d0, #5aaaff) }
-.crew { --tone: light-dark(#b0338f, #ec7fd0) }
-.absorbed { --tone: light-dark(#2a9465, #56c795) }
+:root {
+  --new: light-dark(#d4560a, #ff9447);
+  --plane: light-dark(#1d74d0, #5aaaff);
+  --crew: light-dark(#b0338f, #ec7fd0);
+  --absorbed: light-dark(#2a9465, #56c795);
+}
+
+.new { --tone: var(--new) }
+.plane { --tone: var(--plane) }
+.crew { --tone: var(--crew) }
+.absorbed { --tone: var(--absorbed) }
 .on-time { --tone: light-dark(#a3adba, #66717f) }
 
 .keyed::before {

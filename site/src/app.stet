@@ -1,5 +1,6 @@
 import site
 import widgets/tooltips
+import ./focus
 import ./views/masthead { Masthead }
 import ./views/mix { Legend }
 import ./views/timeline { Timeline, ZoomButtons }
@@ -7,7 +8,7 @@ import ./views/timeline { Timeline, ZoomButtons }
 const config = site.Config { base: "./" }
 
 view Page() {
-  <div class="app">
+  <div class="app" on.keydown.escape={if not event.in_text_field { focus.choose(none) }}>
     <Masthead/>
     <main>
       <div class="work">

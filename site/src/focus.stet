@@ -1,9 +1,20 @@
 // What the analyst is looking at.
 import ./input/invented { Story }
-import ./rules/framing { opening_frame }
+import ./rules/family { Kin, kin_of }
+import ./rules/framing { opening_frame, worst_origin }
 import ./source
 
 pub var axis = opening_frame(source.week)
+
+// The position of the flight that's being traced. A week opens with its worst delay lit up.
+pub var chosen = worst_origin(source.week)
+
+// How each leg is related to the chosen one. It's empty while none is chosen.
+pub live kin: List<Kin> = if @chosen is some(at) and at < source.week.legs.size {
+  kin_of(source.week, at)
+} else {
+  []
+}
 
 pub fn open_story(story: Story) {
   source.open_story(story)
@@ -15,7 +26,12 @@ pub fn open_pasted(text: Str) {
   start_over()
 }
 
-fn start_over() { @axis = opening_frame(source.week) }
+fn start_over() {
+  @axis = opening_frame(source.week)
+  @chosen = worst_origin(source.week)
+}
+
+pub fn choose(leg: Size?) { @chosen = leg }
 
 pub fn move(from: F64, to: F64, scale: F64) { @axis = @axis.moved(from, to, scale, source.days) }
 

@@ -23,3 +23,8 @@
 
 .wait { position: absolute; top: 23px; height: 4px }
 .second-row .wait { top: 28px }
+
+[data-kin=stranger] > * { opacity: .36 }
+[data-kin=stranger]:hover > * { opacity: 1 }
+[data-kin]:not([data-kin=stranger]) .bar:not(.on-time) { border-color: var(--tone); background: var(--tone); color: var(--card) }
+[data-kin=chosen] .bar { outline: 2px solid var(--foreground); outline-offset: 1px }

@@ -8,14 +8,16 @@ import ../rules/period { day }
 import ../source
 import ../words
 import ./lane { AircraftLane }
+import ./links { Links }
 
 pub view Timeline() {
+  var pressed: Size? = none
   live ticks = focus.axis.ticks(12)
 
   <div class="corner">{words.short_day(focus.axis.minute_at(0.0))}</div>
   <div class="ruler"><Ruler ticks={@ticks}/></div>
   <div class="scroller" id="lanes">
-    <Plot>
+    <Plot pressed={edit @pressed}>
       for tick in @ticks {
         <div
           class="gridline"
@@ -24,14 +26,18 @@ pub view Timeline() {
         ></div>
       }
       <div>
-        for lane in source.lanes row_height 34 { <AircraftLane lane={lane}/> }
+        for lane in source.lanes row_height 34 {
+          <AircraftLane lane={lane} on.press={@pressed = value}/>
+        }
       </div>
+      <Links/>
     </Plot>
   </div>
 }
 
 // The part that's dragged, pinched and scrolled sideways. Scrolling up and down is the browser's.
-view Plot(children: view()) {
+// `pressed` is the leg that the pointer went down on.
+view Plot(edit pressed: Size?, children: view()) {
   var pointers = gestures.Pointers.new()
 
   <div
@@ -42,8 +48,14 @@ view Plot(children: view()) {
     tabindex="0"
     on.pointerdown={if event.button == 0 { @pointers.press(event) }}
     on.pointermove={if @pointers.move(event) is some(motion) { follow(motion, event.width) }}
-    on.pointerup={@pointers.lift(event)}
-    on.pointercancel={@pointers.cancel(event)}
+    on.pointerup={
+      if @pointers.lift(event) { focus.choose(@pressed) }
+      @pressed = none
+    }
+    on.pointercancel={
+      @pointers.cancel(event)
+      @pressed = none
+    }
     on.wheel={
       if event.ctrl or event.meta or event.dx.abs() > event.dy.abs() {
         event.prevent_default()

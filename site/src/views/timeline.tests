@@ -44,3 +44,50 @@ test "buttons and keys zoom" {
   tab.press_in(css("#plot"), "0")
   expect tab.is_disabled("Zoom out")
 }
+
+fn lit(tab: BrowserTab) -> List<Text> {
+  ["ancestor", "chosen", "descendant"].map(
+    kin => tab.texts(css("[data-kin={kin}] .code")).join(" ")
+  )
+}
+
+test "clicking a flight lights up its ancestors and descendants" {
+  tab = open_example()
+  expect lit(tab) == ["", "XY1", "XY3 XY5 XY4"]
+  tab.click("XY3, Tue 5 07:40")
+  expect lit(tab) == ["XY1", "XY3", "XY5"]
+  expect (tab.count(css(".link-plane")), tab.count(css(".link-crew"))) == (2, 0)
+  tab.press("escape")
+  expect lit(tab) == ["", "", ""] and tab.count(css(".link-plane")) == 0
+  tab.press_in("XY5, Tue 5 09:40", "enter")
+  expect lit(tab) == ["XY1 XY3", "XY5", ""]
+}
+
+test "a crew's line runs from its late arrival to the departure that it held up" {
+  tab = open_example()
+  tab.click("XY4, Tue 5 07:50")
+  (from, to) = (tab.bounding_box("XY1, Tue 5 06:00"), tab.bounding_box("XY4, Tue 5 07:50"))
+  line = tab.bounding_box(css(".link-crew .line"))
+  misses = [
+    line.x - (from.x + from.width),
+    line.y - (from.y + from.height / 2.0),
+    line.x + line.width - to.x,
+    line.y + line.height - (to.y + to.height / 2.0),
+  ]
+  expect misses.all(pixels => pixels.abs() < 1.0)
+}
+
+test "a drag or an interrupted touch on a flight doesn't choose it, and a click on nothing clears" {
+  tab = open_example()
+  tab.point_at("XY3, Tue 5 07:40", 10.0, 10.0)
+  tab.pointer_down()
+  tab.point_at("XY3, Tue 5 07:40", 60.0, 10.0)
+  tab.pointer_up()
+  tab.finger_down("XY3, Tue 5 07:40", 10.0, 10.0)
+  tab.cancel_touch()
+  expect lit(tab)[1] == "XY1"
+  tab.point_at(css("#plot"), 5.0, 10.0)
+  tab.pointer_down()
+  tab.pointer_up()
+  expect lit(tab)[1] == ""
+}

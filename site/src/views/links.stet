@@ -1,0 +1,42 @@
+// The lines along which the chosen flight's delay was handed on, from an arrival to a departure.
+import ../focus
+import ../rules/flight { Flight }
+import ../source
+
+// These are in pixels, and match lane.css.
+const lane_height = 34
+const bar_middle = 12.5
+
+pub view Links() {
+  legs = source.week.legs
+
+  <svg
+    class="links"
+    viewBox="0 0 100 {source.lanes.size * lane_height}"
+    preserveAspectRatio="none"
+    aria-hidden="true"
+  >
+    for at, kin in focus.kin key at {
+      if kin != :stranger and legs[at].split.source is some(parent) {
+        <g class="link-{parent.resource.name}">
+          <Link from={legs[parent.leg].flight} to={legs[at].flight}/>
+        </g>
+      }
+    }
+  </svg>
+}
+
+view Link(from: Flight, to: Flight) {
+  (x1, y1) = (focus.axis.place(from.actual.arrival), height_of(from))
+  (x2, y2) = (focus.axis.place(to.actual.departure), height_of(to))
+  curve = "M {x1} {y1} C {x2} {y1} {x1} {y2} {x2} {y2}"
+
+  <path class="halo" d={curve}/>
+  <path class="line" d={curve}/>
+}
+
+fn height_of(flight: Flight) -> F64 {
+  row = source.lanes.find_where(lane => lane.aircraft == flight.aircraft)
+    else panic("every aircraft has a lane")
+  F64(row * lane_height) + bar_middle
+}
