@@ -36,3 +36,11 @@ body { min-height: 100dvh; background: var(--sidebar); font-variant-numeric: tab
 .panel h3 { margin: 0 0 .4rem; font-size: .85rem }
 .panel p { margin: 0 }
 .hint { font-size: .78rem; color: var(--muted-foreground) }
+
+main { display: grid; grid-template-columns: minmax(0, 1fr) 24rem; gap: .75rem; align-items: start }
+.panel > header > button { margin-left: auto }
+.headline b { font-size: 1.7rem; line-height: 1.1 }
+
+@media (width < 68rem) {
+  main { grid-template-columns: minmax(0, 1fr) }
+}

@@ -2,7 +2,8 @@ import site
 import widgets/tooltips
 import ./focus
 import ./views/masthead { Masthead }
-import ./views/mix { Legend }
+import ./views/overview { Overview }
+import ./views/summary { Summary }
 import ./views/timeline { Timeline, ZoomButtons }
 
 const config = site.Config { base: "./" }
@@ -12,10 +13,12 @@ view Page() {
     <Masthead/>
     <main>
       <div class="work">
+        <Overview/>
         <section class="panel" aria-label="Flights">
-          <header><Legend/><ZoomButtons/></header><Timeline/>
+          <header><h2>"Aircraft lanes"</h2><ZoomButtons/></header><Timeline/>
         </section>
       </div>
+      <div class="work"><Summary/></div>
     </main>
     <tooltips.Tooltips/>
   </div>

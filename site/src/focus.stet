@@ -1,10 +1,14 @@
 // What the analyst is looking at.
 import ./input/invented { Story }
 import ./rules/family { Kin, kin_of }
-import ./rules/framing { opening_frame, worst_origin }
+import ./rules/framing { frame_days, opening_frame, worst_origin }
+import ./rules/period { Period }
 import ./source
 
 pub var axis = opening_frame(source.week)
+
+pub var brushed: Period? = none
+pub live period = @brushed else source.days
 
 // The position of the flight that's being traced. A week opens with its worst delay lit up.
 pub var chosen = worst_origin(source.week)
@@ -27,6 +31,7 @@ pub fn open_pasted(text: Str) {
 }
 
 fn start_over() {
+  @brushed = none
   @axis = opening_frame(source.week)
   @chosen = worst_origin(source.week)
 }
@@ -36,3 +41,7 @@ pub fn choose(leg: Size?) { @chosen = leg }
 pub fn move(from: F64, to: F64, scale: F64) { @axis = @axis.moved(from, to, scale, source.days) }
 
 pub fn zoom(scale: F64) { move(0.5, 0.5, scale) }
+
+pub fn brush(wanted: Period?) { @brushed = wanted }
+
+pub fn frame_period() { @axis = frame_days(source.week, @period) }

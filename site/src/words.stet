@@ -1,7 +1,7 @@
 // How times, minutes and flights are put in words.
 import time
 import ./rules/flight { Flight, Minute }
-import ./rules/period { day, hour }
+import ./rules/period { Period, day, hour }
 import ./rules/week { Leg }
 
 const weekdays: List<Text> = ["Mon", "Tue", "Wed", "Thu", "Fri", "Sat", "Sun"]
@@ -16,6 +16,18 @@ pub fn short_day(at: Minute) -> Text { "{weekdays[date_of(at).weekday() - 1]} {d
 
 pub fn long_day(at: Minute) -> Text {
   "{short_day(at)} {time.month_names[date_of(at).month - 1][..3]}"
+}
+
+pub fn period(span: Period) -> Text {
+  (first, last) = (span.start, span.end - 1)
+  is_one_day = date_of(first) == date_of(last)
+  if span.start % day == 0 and span.end % day == 0 {
+    return if is_one_day { long_day(first) } else { "{long_day(first)} to {long_day(last)}" }
+  }
+
+  end: Text = if span.end % day == 0 { "24:00" } else { clock(span.end) }
+  if is_one_day { return "{long_day(first)}, {clock(first)} to {end}" }
+  "{short_day(first)} {clock(first)} to {short_day(last)} {end}"
 }
 
 pub fn minutes(count: Int) -> Text { "{count.with_commas()} min" }
@@ -39,3 +51,7 @@ pub fn verdict(leg: Leg) -> Text {
 }
 
 expect (long_day(-1), clock(-1)) == ("Wed 31 Dec", "23:59")
+expect period(Period { start: 0, end: day }) == "Thu 1 Jan"
+expect period(Period { start: 0, end: 2 * day }) == "Thu 1 Jan to Fri 2 Jan"
+expect period(Period { start: 60, end: day }) == "Thu 1 Jan, 01:00 to 24:00"
+expect period(Period { start: 0, end: day + 60 }) == "Thu 1 00:00 to Fri 2 01:00"

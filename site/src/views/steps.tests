@@ -1,4 +1,4 @@
-import test_tabs { BrowserTab, open_tab }
+import test_tabs { BrowserTab, css, open_tab }
 
 pub const paste_field = "Flights, as CSV or spreadsheet cells"
 pub const headings = "flight,aircraft,crew,std,sta,atd,ata"
@@ -17,4 +17,16 @@ pub fn trace_rows(tab: BrowserTab, rows: [Str]) {
   tab.click("Paste flights")
   tab.type(paste_field, "{headings}\n{rows.join("\n")}")
   tab.click("Trace the delays")
+}
+
+// Points at a time of day on the overview of a single day.
+pub fn point_at_hour(tab: BrowserTab, hour: F64) {
+  tab.point_at(css("#hours"), tab.bounding_box(css("#hours")).width * hour / 24.0, 20.0)
+}
+
+pub fn brush_hours(tab: BrowserTab, from: F64, to: F64) {
+  point_at_hour(tab, from)
+  tab.pointer_down()
+  point_at_hour(tab, to)
+  tab.pointer_up()
 }

@@ -4,9 +4,10 @@ import extra/gestures
 import ../focus
 import ../rules/axis { Axis }
 import ../rules/flight { Minute }
-import ../rules/period { day }
+import ../rules/period { day, hour }
 import ../source
 import ../words
+import ./brush { Band, Brush }
 import ./lane { AircraftLane }
 import ./links { Links }
 
@@ -15,9 +16,10 @@ pub view Timeline() {
   live ticks = focus.axis.ticks(12)
 
   <div class="corner">{words.short_day(focus.axis.minute_at(0.0))}</div>
-  <div class="ruler"><Ruler ticks={@ticks}/></div>
+  <div class="ruler"><Ruler ticks={@ticks}/><Brush axis={focus.axis} click_unit={hour}/></div>
   <div class="scroller" id="lanes">
     <Plot pressed={edit @pressed}>
+      <Band axis={focus.axis}/>
       for tick in @ticks {
         <div
           class="gridline"

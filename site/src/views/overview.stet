@@ -1,0 +1,109 @@
+// The whole week's delay, hour by hour, with three ways to choose a period from it.
+import widgets/range_slider { Range }
+import ../focus
+import ../rules/axis { Axis }
+import ../rules/period { Period, covering, day, hour }
+import ../rules/totals { totals_by_hour }
+import ../source
+import ../words
+import ./brush { Brush }
+import ./mix { Legend, Mix }
+
+live whole = Axis.over(source.days)
+
+pub view Overview() {
+  <section class="panel overview" aria-label="Delay by the hour">
+    <header>
+      <h2>"Delay by the hour"</h2>
+      <p class="hint">"Drag across it to rank a period's causes."</p>
+      <Legend/>
+    </header>
+    <DayButtons/>
+    <div class="chart" id="hours">
+      <Columns/>
+      <div
+        class="in-view"
+        style.left="{@whole.place(focus.axis.minute_at(0.0))}%"
+        style.width="{focus.axis.length * 100.0 / @whole.length}%"
+      ></div>
+      <Brush axis={@whole} click_unit={day} on.finish={focus.frame_period()}/>
+    </div>
+    <PeriodSlider/>
+  </section>
+}
+
+view Columns() {
+  live hours = totals_by_hour(source.week)
+  live peak = @hours.map(it => it.delay()).max() else 0
+
+  <span class="peak hint">
+    if @peak > 0 { {words.minutes(@peak)} } else { "No delays" }
+  </span>
+  for at, totals in @hours key at {
+    if totals.delay() > 0 {
+      <div
+        class="column"
+        style.left="{@whole.width_of(at * hour)}%"
+        style.width="{@whole.width_of(hour)}%"
+        style.height="{F64(totals.delay()) * 100.0 / F64(@peak)}%"
+      >
+        <Mix plane={totals.by_plane} crew={totals.by_crew} new={totals.new}/>
+      </div>
+    }
+  }
+}
+
+view DayButtons() {
+  <div class="days">
+    for midnight in source.days.start..source.days.end by day {
+      period = covering(midnight, midnight, day)
+      <button
+        class="plain"
+        aria-pressed={focus.brushed == period}
+        on.click={
+          focus.brush(period)
+          focus.frame_period()
+        }
+      >
+        {words.short_day(midnight)}
+      </button>
+    }
+  </div>
+}
+
+// The slider edits a range of its own, in hours from the first midnight, which follows the brush.
+view PeriodSlider() {
+  var range = Range { low: 0, high: 0 }
+
+  fn show_period() {
+    (period, first) = (focus.period, source.days.start)
+    @range = Range { low: (period.start - first) / hour, high: (period.end - first) / hour }
+  }
+
+  // A period lasts at least an hour, so a thumb that meets the other is put back.
+  fn slide() {
+    first = source.days.start
+    if @range.low < @range.high {
+      focus.brush(Period { start: first + @range.low * hour, end: first + @range.high * hour })
+    }
+
+    show_period()
+  }
+
+  task follow_brush {
+    restart on focus.period, source.days
+
+    show_period()
+  }
+
+  <range_slider.Slider
+    class="period-slider"
+    aria-label="Period"
+    low_label="First hour"
+    high_label="Last hour"
+    max={source.days.length() / hour}
+    value={edit @range}
+    on.input={slide()}
+    on.change={focus.frame_period()}
+  />
+}
