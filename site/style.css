@@ -30,14 +30,14 @@ body { min-height: 100dvh; background: var(--sidebar); font-variant-numeric: tab
 .masthead p { margin: 0 auto 0 0 }
 
 .work { display: grid; grid-template-columns: minmax(0, 1fr); gap: .75rem }
-.panel { padding: .7rem .9rem; border: 1px solid var(--border); border-radius: 12px; background: var(--card) }
+.panel { --background: var(--card); padding: .7rem .9rem; border: 1px solid var(--border); border-radius: 12px; background: var(--card) }
 .panel > header { display: flex; flex-wrap: wrap; align-items: center; gap: .3rem .75rem; margin-bottom: .4rem }
 .panel h2 { margin: 0; font-size: 1rem }
 .panel h3 { margin: 0 0 .4rem; font-size: .85rem }
 .panel p { margin: 0 }
 .hint { font-size: .78rem; color: var(--muted-foreground) }
 
-main { display: grid; grid-template-columns: minmax(0, 1fr) 24rem; gap: .75rem; align-items: start }
+main { display: grid; grid-template-columns: minmax(0, 1fr) 25.5rem; gap: .75rem; align-items: start }
 .panel > header > button { margin-left: auto }
 .headline b { font-size: 1.7rem; line-height: 1.1 }
 

@@ -1,6 +1,7 @@
 import site
 import widgets/tooltips
 import ./focus
+import ./views/causes { Causes }
 import ./views/masthead { Masthead }
 import ./views/overview { Overview }
 import ./views/summary { Summary }
@@ -18,7 +19,7 @@ view Page() {
           <header><h2>"Aircraft lanes"</h2><ZoomButtons/></header><Timeline/>
         </section>
       </div>
-      <div class="work"><Summary/></div>
+      <div class="work"><Summary/><Causes/></div>
     </main>
     <tooltips.Tooltips/>
   </div>

@@ -1,7 +1,7 @@
 // What the analyst is looking at.
 import ./input/invented { Story }
 import ./rules/family { Kin, kin_of }
-import ./rules/framing { frame_days, opening_frame, worst_origin }
+import ./rules/framing { frame_days, frame_flight, opening_frame, worst_origin }
 import ./rules/period { Period }
 import ./source
 
@@ -45,3 +45,11 @@ pub fn zoom(scale: F64) { move(0.5, 0.5, scale) }
 pub fn brush(wanted: Period?) { @brushed = wanted }
 
 pub fn frame_period() { @axis = frame_days(source.week, @period) }
+
+// Chooses a flight from outside the timeline, which then has to bring it into view.
+pub fn go_to(leg: Size) {
+  @chosen = leg
+  flight = source.week.legs[leg].flight
+  @axis = frame_flight(source.week, flight, @axis)
+  Window.reveal_row("lanes", flight.aircraft)
+}

@@ -1,5 +1,6 @@
 // Chooses what the timeline shows when the page, and not the analyst, moves it.
 import ./axis { Axis }
+import ./flight { Flight }
 import ./period { Period, covering, day }
 import ./ranking { rank }
 import ./totals { whole_days }
@@ -24,4 +25,12 @@ pub fn frame_days(week: Week, period: Period) -> Axis {
     flights.map(it => min(it.planned.departure, it.actual.departure) - margin).min() else days.start
   end = flights.map(it => it.actual.arrival + margin).max() else days.end
   Axis.over(Period { start, end }).within(whole_days(week))
+}
+
+// Stays put if the flight is already in view, and large enough to see.
+pub fn frame_flight(week: Week, flight: Flight, current: Axis) -> Axis {
+  (due, left) = (flight.planned.departure, flight.actual.departure)
+  is_in_view = current.place(left) >= 0.0 and current.place(flight.actual.arrival) <= 100.0
+  if is_in_view and current.length <= F64(2 * day) { return current }
+  frame_days(week, covering(due, due, day))
 }
