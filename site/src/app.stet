@@ -6,6 +6,7 @@ import ./views/masthead { Masthead }
 import ./views/overview { Overview }
 import ./views/summary { Summary }
 import ./views/timeline { Timeline, ZoomButtons }
+import ./views/trace { Trace }
 
 const config = site.Config { base: "./" }
 
@@ -18,6 +19,7 @@ view Page() {
         <section class="panel" aria-label="Flights">
           <header><h2>"Aircraft lanes"</h2><ZoomButtons/></header><Timeline/>
         </section>
+        <Trace/>
       </div>
       <div class="work"><Summary/><Causes/></div>
     </main>

@@ -47,6 +47,10 @@ pub fn verdict(leg: Leg) -> Text {
   delay = leg.flight.delay()
   if delay == 0 { return "Left on time." }
   source = leg.split.source else return "Left {minutes(delay)} late, all of it new."
+  if leg.split.new == 0 {
+    return "Left {minutes(delay)} late, all inherited from its {source.resource.name}."
+  }
+
   "Left {minutes(delay)} late: {leg.split.inherited} inherited from its {source.resource.name} and {leg.split.new} new."
 }
 

@@ -24,9 +24,9 @@ pub view Causes() {
   var scope = Scope.started
   live rows = rank(source.week, focus.period, @scope).map(cause => row_for(cause, source.week))
   live columns = [
-    column("flight", "Flight", width: 160, cell_class: "wrap"),
+    column("flight", "Flight", width: 152, cell_class: "wrap"),
     column("own", "Own", width: 56),
-    column("knock_on", "Knock-on", width: 84),
+    column("knock_on", "Knock-on", width: 96),
     column("total", "Total", width: 64),
   ]
   live table =

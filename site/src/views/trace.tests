@@ -1,0 +1,64 @@
+import test_tabs { css, open_tab }
+import ./steps { open_example, trace_rows }
+
+with test_tabs
+
+test "a flight whose plane and crew were both late credits the one that was ready last" {
+  tab = open_example()
+  tab.click("XY3, Tue 5 07:40")
+  expect tab.texts(css(".times")) == ["Tue 5 Jan · planned 07:40–08:40 · flown 08:40–09:55"]
+  expect tab.texts(css(".verdict")) == [
+    "Left 60 min late: 50 inherited from its plane and 10 new. It lost 15 min en route. The delay that started here cost 1 later flight 15 min.",
+  ]
+  expect tab.texts(css(".trace dd")) == ["50", "0", "10", "10"]
+  expect tab.texts(css(".inbounds li")) == [
+    "G-ONE came off XY1 60 min late, ready at 08:30. Credited",
+    "BOB came off XY2 5 min late, ready at 07:40.",
+  ]
+  tab.click("XY4, Tue 5 07:50")
+  expect tab.texts(css(".trace dd")) == ["0", "35", "0", "25"]
+  expect tab.texts(css(".inbounds li")) == [
+    "G-TWO came off XY2 5 min late, ready at 07:45.",
+    "ANN came off XY1 60 min late, ready at 08:25. Credited",
+  ]
+}
+
+test "inherited minutes are listed by where they started, which can be visited" {
+  tab = open_example()
+  tab.click("XY5, Tue 5 09:40")
+  expect tab.texts(css(".origins li"))
+    == ["30 min XY1, Tue 5 06:00 Fog", "15 min XY3, Tue 5 07:40 Late bags"]
+  tab.click(css(".origins button", text: "XY1"))
+  expect tab.texts(css(".trace h2")) == ["XY1 EDI–LCY"]
+  tab.click("Stop tracing")
+  expect tab.is_visible("Click a flight to see where its delay came from, and where it went.")
+}
+
+test "the tree has each flight under the one that delayed it" {
+  tab = open_example()
+  levels = [1, 2, 3].map(level => tab.texts(css(".family [aria-level='{level}']")).join(", "))
+  expect levels == ["XY1 60 new", "XY4 35 via crew, XY3 50 via plane", "XY5 45 via plane"]
+  tab.click(css(".family [aria-level='3']"))
+  expect tab.texts(css(".trace h2")) == ["XY5 AMS–LCY"]
+}
+
+test "a flight that left on time can still start a delay" {
+  tab = open_tab("/")
+  trace_rows(tab, [
+    "Z1,N1,,2027-03-01 10:00,11:00,10:00,11:40",
+    "Z2,N1,,2027-03-01 11:40,12:40,12:10,13:10",
+  ])
+  expect tab.texts(css(".verdict")) == [
+    "Left on time. It lost 40 min en route. The delay that started here cost 1 later flight 30 min.",
+  ]
+  expect tab.texts(css(".inbounds li"))
+    == ["N1 has no earlier flight to connect from.", "No crew was given."]
+}
+
+test "clicking a flight doesn't scroll a short window" {
+  tab = open_example()
+  tab.resize(1200, 480)
+  tab.click("XY5, Tue 5 09:40")
+  expect tab.texts(css(".family .chosen")) == ["XY5 45 via plane"]
+  expect tab.bounding_box(css(".masthead")).y == 0.0
+}
