@@ -35,6 +35,9 @@ body { min-height: 100dvh; background: var(--sidebar); font-variant-numeric: tab
 .panel h2 { margin: 0; font-size: 1rem }
 .panel h3 { margin: 0 0 .4rem; font-size: .85rem }
 .panel p { margin: 0 }
+.panel :is(td, th) { padding-inline: .35rem }
+.panel [role=tabpanel] { padding: 0; margin: 0 }
+.flight-table { max-height: 21rem }
 .hint { font-size: .78rem; color: var(--muted-foreground) }
 
 main { display: grid; grid-template-columns: minmax(0, 1fr) 25.5rem; gap: .75rem; align-items: start }

@@ -2,10 +2,10 @@ import site
 import widgets/tooltips
 import ./focus
 import ./views/causes { Causes }
+import ./views/flights { Flights }
 import ./views/masthead { Masthead }
 import ./views/overview { Overview }
 import ./views/summary { Summary }
-import ./views/timeline { Timeline, ZoomButtons }
 import ./views/trace { Trace }
 
 const config = site.Config { base: "./" }
@@ -16,9 +16,7 @@ view Page() {
     <main>
       <div class="work">
         <Overview/>
-        <section class="panel" aria-label="Flights">
-          <header><h2>"Aircraft lanes"</h2><ZoomButtons/></header><Timeline/>
-        </section>
+        <Flights/>
         <Trace/>
       </div>
       <div class="work"><Summary/><Causes/></div>

@@ -76,7 +76,7 @@ fn cells_of(texts: [Text], columns: [Column?]) -> Cells {
       fail Unreadable { why: "It has more cells than there are headings." }
     }
 
-    if columns[at] is some(column) { cells[column] = text.trim() }
+    if columns[at] is some(column) { cells[column] = csv.unescape_formula(text.trim()) }
   }
 
   cells

@@ -2,7 +2,5 @@
 .segmented button { flex: 1 }
 .causes .hint { margin-block: .4rem }
 .ranking { max-height: max(24rem, 100dvh - 24.5rem) }
-.ranking :global(:is(td, th)) { padding-inline: .35rem }
-.row-link { min-height: 0; padding: 0; font-size: .82rem; font-weight: 600; cursor: pointer }
 small { display: block; font-size: .72rem; color: var(--muted-foreground) }
 .share { height: 3px; min-width: 1px; margin-left: auto; background: var(--new) }

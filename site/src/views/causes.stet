@@ -6,6 +6,7 @@ import ../rules/ranking { Cause, Scope, rank }
 import ../rules/week { Week }
 import ../source
 import ../words
+import ./trace { TraceButton }
 
 data CauseRow { leg: Int, flight: Text, detail: Text, own: Int, knock_on: Int, total: Int }
 CauseRow is fields.Fields
@@ -51,7 +52,10 @@ pub view Causes() {
     >
       view cell(row, field) {
         match field {
-          "flight" => <Origin row={row}/>
+          "flight" => {
+            <TraceButton leg={row.leg} name={row.flight}/>
+            <small>{row.detail}</small>
+          }
           "total" => <Total minutes={row.total} most={@rows.first()?.total else 1}/>
           "own" => "{row.own.with_commas()}"
           else => "{row.knock_on.with_commas()}"
@@ -59,18 +63,6 @@ pub view Causes() {
       }
     </data_table.Table>
   </section>
-}
-
-view Origin(row: CauseRow) {
-  <button
-    class="plain row-link"
-    aria-label="Trace {row.flight}"
-    aria-current={if focus.chosen == row.leg { some("true") } else { none }}
-    on.click={focus.go_to(row.leg)}
-  >
-    {row.flight}
-  </button>
-  <small>{row.detail}</small>
 }
 
 view Total(minutes: Int, most: Int) {

@@ -91,6 +91,18 @@ view FlightLink(at: Size) {
   <button class="link" on.click={focus.go_to(at)}>{source.week.legs[at].flight.number}</button>
 }
 
+// Makes the table row that it's in trace a flight.
+pub view TraceButton(leg: Size, name: Str) {
+  <button
+    class="plain row-link"
+    aria-label="Trace {name}"
+    aria-current={if focus.chosen == leg { some("true") } else { none }}
+    on.click={focus.go_to(leg)}
+  >
+    {name}
+  </button>
+}
+
 fn span(times: Times) -> Text {
   "{words.clock(times.departure)}–{words.clock(times.arrival)}"
 }

@@ -1,0 +1,87 @@
+// The results as a row for each flight, to show in a table or to save.
+import csv
+import fields
+import ./rules/flight { Minute }
+import ./rules/period { Period }
+import ./rules/week { Leg, Week }
+import ./words
+
+pub data FlightRow {
+  leg: Int,
+  flight: Text,
+  due: Minute,
+  route: Text,
+  aircraft: Text,
+  crew: Text,
+  delay: Int,
+  inherited: Int,
+  via: Text,
+  new: Int,
+  absorbed: Int,
+  note: Text,
+}
+
+pub FlightRow is fields.Fields
+
+pub fn flight_rows(week: Week, period: Period) -> List<FlightRow> {
+  var rows = List<FlightRow>()
+  for at, leg in week.legs {
+    flight = leg.flight
+    if not period.has(flight) { continue }
+    rows.push(FlightRow {
+      leg: at,
+      flight: flight.number,
+      due: flight.planned.departure,
+      route: words.route(flight),
+      aircraft: flight.aircraft,
+      crew: flight.crew,
+      delay: flight.delay(),
+      inherited: leg.split.inherited,
+      via: leg.split.source?.resource.name else "",
+      new: leg.split.new,
+      absorbed: leg.split.absorbed,
+      note: flight.note,
+    })
+  }
+
+  rows
+}
+
+// The file has all that was read as well as the results, so it can be opened here again.
+pub fn to_csv(week: Week, is_utc: Bool) -> Text {
+  var writer = csv.Writer.for_people(',')
+  for at, leg in week.legs {
+    cells = headed_cells(week, leg, is_utc)
+    if at == 0 { writer.write_row(cells.map(cell => cell.0)) }
+    writer.write_row(cells.map(cell => cell.1))
+  }
+
+  // Excel needs this mark to read the file as UTF-8.
+  "\u{feff}{writer.take_text()}"
+}
+
+fn headed_cells(week: Week, leg: Leg, is_utc: Bool) -> List<(Text, Text)> {
+  flight = leg.flight
+  [
+    ("flight", flight.number),
+    ("aircraft", flight.aircraft),
+    ("crew", flight.crew),
+    ("from", flight.from),
+    ("to", flight.to),
+    ("planned departure", stamp(flight.planned.departure, is_utc)),
+    ("planned arrival", stamp(flight.planned.arrival, is_utc)),
+    ("actual departure", stamp(flight.actual.departure, is_utc)),
+    ("actual arrival", stamp(flight.actual.arrival, is_utc)),
+    ("note", flight.note),
+    ("delay", "{flight.delay()}"),
+    ("inherited", "{leg.split.inherited}"),
+    ("new", "{leg.split.new}"),
+    ("absorbed", "{leg.split.absorbed}"),
+    ("inherited via", leg.split.source?.resource.name else ""),
+    ("inherited from", leg.parent().map(parent => words.name(week.legs[parent].flight)) else ""),
+  ]
+}
+
+fn stamp(at: Minute, is_utc: Bool) -> Text {
+  "{words.date_of(at)} {words.clock(at)}{if is_utc { "Z" } else { "" }}"
+}
