@@ -12,9 +12,11 @@ pub data Settings { story: Story = :fog, pasted: Text = "", shows_pasted: Bool =
 Settings is Json
 
 live saved = storage.slot("knock-on", Settings {})
+live saved_turns = storage.slot("knock-on-turns", Turns {})
 
 // Each tab has its own copy, so that another can't swap the week in the middle of an analysis.
 pub var settings = @saved.value
+pub var turns = @saved_turns.value
 
 pub live title: Text = if @settings.shows_pasted { "Your flights" } else { @settings.story.title }
 
@@ -24,7 +26,7 @@ pub live sheet = if @settings.shows_pasted {
   Sheet { flights: invent_week(@settings.story) }
 }
 
-pub live week = Week(@sheet.flights, Turns {})
+pub live week = Week(@sheet.flights, @turns)
 pub live days = whole_days(@week)
 pub live lanes = lanes_of(@week)
 
@@ -36,4 +38,9 @@ pub fn open_story(story: Story) {
 pub fn open_pasted(take pasted: Text) {
   @settings = Settings { ..@settings, pasted, shows_pasted: true }
   @saved.change(it => it = Settings { ..it, pasted, shows_pasted: true })
+}
+
+pub fn set_turns(wanted: Turns) {
+  @turns = wanted
+  @saved_turns.set(wanted)
 }

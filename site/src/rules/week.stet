@@ -1,4 +1,5 @@
 // Follows every plane and crew through the week, and traces each delay to where it started.
+import json { Json }
 import ./flight { Flight }
 import ./shares { Share, shrink }
 import ./split { Inbound, Resource, Split, inbound, is_fair, split }
@@ -8,6 +9,7 @@ pub type TurnMinutes = Int where 0 <= it <= 600, "Enter from 0 to 600 minutes."
 // The least time that a plane and a crew need between one flight's arrival and the next's
 // departure.
 pub data Turns { plane: TurnMinutes = 30, crew: TurnMinutes = 25 }
+pub Turns is Json
 
 // A flight, and what's been worked out about it. `shares` says whose minutes it inherited.
 pub type Leg {

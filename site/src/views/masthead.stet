@@ -4,13 +4,14 @@ import widgets/menus
 import ../focus
 import ../input/invented { Story }
 import ../source
+import ./method { MethodButton, TurnsButton }
 import ./paste { PasteDialog }
 
 pub view Masthead() {
   <header class="masthead">
     <h1><Icon name={icons.plane_takeoff}/>"Knock-On"</h1>
     <p class="muted">"Every late departure, traced to the delay that started it"</p>
-    <div class="row"><WeekMenu/><PasteButton/></div>
+    <div class="row"><MethodButton/><TurnsButton/><WeekMenu/><PasteButton/></div>
   </header>
 }
 

@@ -1,0 +1,77 @@
+// How the minutes are worked out, and the two assumptions that the analyst can change.
+import icons { Icon }
+import widgets/dialog
+import widgets/menus
+import ../rules/week { TurnMinutes, Turns }
+import ../source
+
+pub view TurnsButton() {
+  <menus.Popover class="ghost" popup_label="Shortest turns">
+    view label() { <Icon name={icons.timer}/> "Turn times" }
+    <TurnsForm/>
+  </menus.Popover>
+}
+
+view TurnsForm() {
+  var plane: TurnMinutes? = source.turns.plane
+  var crew: TurnMinutes? = source.turns.crew
+
+  fn apply() {
+    source.set_turns(Turns { plane: @plane else return, crew: @crew else return })
+    menus.close_popover()
+  }
+
+  <form on.submit={apply()}>
+    <p>
+      "The fewest minutes from one arrival to the next departure. Any more ground time can absorb a delay."
+    </p>
+    <label>"A plane needs" <input inputmode="numeric" required value={edit @plane}/></label>
+    <label>"A crew needs" <input inputmode="numeric" required value={edit @crew}/></label>
+    <footer><button class="primary">"Apply"</button></footer>
+  </form>
+}
+
+pub view MethodButton() {
+  var is_open = false
+
+  <button class="ghost" on.click={@is_open = true}><Icon name={icons.info}/>"How it works"</button>
+  if @is_open {
+    <dialog.Dialog class="method" aria-label="How it works" on.close={@is_open = false}>
+      <h2 tabindex="-1" autofocus>"How it works"</h2>
+      <Definitions/>
+      <p class="muted">
+        "Drag the lanes to pan them, and pinch or hold Ctrl and scroll to zoom. Drag along their ruler to choose a few hours."
+      </p>
+      <footer><button on.click={@is_open = false}>"Close"</button></footer>
+    </dialog.Dialog>
+  }
+}
+
+view Definitions() {
+  <dl>
+    <dt>"Ready"</dt>
+    <dd>
+      "A plane is ready {source.turns.plane} minutes after it arrives, and a crew after {source.turns.crew}, or sooner if the timetable planned a shorter turn."
+    </dd>
+    <dt>"Inherited"</dt>
+    <dd>
+      "The minutes that a departure waited for a plane or a crew that arrived late. If both did, the minutes count once, for whichever was ready last."
+    </dd>
+    <dt>"New"</dt>
+    <dd>"The rest of the departure's delay."</dd>
+    <dt>"Absorbed"</dt>
+    <dd>
+      "How late the plane or the crew arrived, whichever was worse, less what was inherited. It's the delay that the ground time saved."
+    </dd>
+    <dt>"Original delay"</dt>
+    <dd>
+      "A flight's new minutes, and any that it lost en route. When only part of a late arrival is passed on, each original delay in it shrinks in proportion."
+    </dd>
+    <dt>"Minutes caused"</dt>
+    <dd>
+      "The flight's own new minutes at the gate, plus its knock-on: its share of every later departure's delay."
+    </dd>
+    <dt>"Period"</dt>
+    <dd>"A flight belongs to the hour in which it was due to leave."</dd>
+  </dl>
+}
