@@ -2,6 +2,7 @@ import site
 import widgets/tooltips
 import ./focus
 import ./views/causes { Causes }
+import ./views/caveats { Caveats }
 import ./views/flights { Flights }
 import ./views/masthead { Masthead }
 import ./views/overview { Overview }
@@ -13,6 +14,7 @@ const config = site.Config { base: "./" }
 view Page() {
   <div class="app" on.keydown.escape={if not event.in_text_field { focus.choose(none) }}>
     <Masthead/>
+    <Caveats/>
     <main>
       <div class="work">
         <Overview/>

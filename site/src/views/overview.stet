@@ -15,6 +15,7 @@ pub view Overview() {
   <section class="panel overview" aria-label="Delay by the hour">
     <header>
       <h2>"Delay by the hour"</h2>
+      if source.sheet.is_utc { <span class="badge">"Times are UTC"</span> }
       <p class="hint">"Drag across it to rank a period's causes."</p>
       <Legend/>
     </header>

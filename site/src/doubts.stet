@@ -1,0 +1,35 @@
+// Finds the connections that look wrong. A slip in the data can make an inherited delay look new.
+import ./rules/flight { Flight }
+import ./rules/split { Resource }
+import ./rules/week { Week }
+import ./words
+
+pub fn doubts_about(week: Week) -> List<Text> {
+  var doubts = List<Text>(), last_of = Map<(Resource, Text), Size>()
+  for at, leg in week.legs {
+    flight = leg.flight
+    for (resource, name) in [(Resource.plane, flight.aircraft), (Resource.crew, flight.crew)] {
+      if name.is_empty() { continue }
+      if last_of.get((resource, name)) is some(last)
+          and doubt(week.legs[last].flight, flight) is some(why) {
+        doubts.push("{words.name(flight)}: {resource.name} {name} {why}")
+      }
+
+      last_of[(resource, name)] = at
+    }
+  }
+
+  doubts
+}
+
+fn doubt(previous: Flight, next: Flight) -> Text? {
+  if previous.actual.arrival > next.actual.departure {
+    "was still on {previous.number}, so it passes on no delay."
+  } else if not previous.precedes(next) {
+    "came off {previous.number}, which wasn't planned to go first, so it passes on no delay."
+  } else if previous.to != next.from and not previous.to.is_empty() and not next.from.is_empty() {
+    "last landed at {previous.to}, and not {next.from}. A flight may be missing."
+  } else {
+    none
+  }
+}

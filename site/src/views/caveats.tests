@@ -1,0 +1,27 @@
+import test_tabs { css, open_tab }
+import ./steps { headings, paste_field }
+
+with test_tabs
+
+test "rows that were left out and connections that look wrong stay on show" {
+  tab = open_tab("/")
+  expect tab.count(css(".caveats")) == 0
+  tab.click("Paste flights")
+  tab.paste(paste_field, """
+    {headings},from,to
+    Z1,N1,X,2027-03-01 10:00Z,11:00Z,10:30Z,11:30Z,EDI,DUB
+    Z2,N2,X,2027-03-01 11:00Z,12:00Z,11:20Z,12:20Z,DUB,EDI
+    Z3,N1,,2027-03-01 09:00Z,10:00Z,13:00Z,14:00Z,DUB,EDI
+    Z4,N1,,2027-03-01 15:00Z,16:00Z,,,EDI,AMS
+    Z5,N1,,2027-03-01 17:00Z,18:00Z,17:00Z,18:00Z,AMS,EDI
+    """)
+  tab.click("Trace the delays")
+  tab.click("4 things to check in your flights")
+  expect tab.texts(css(".caveats li")) == [
+    "Line 5 was left out. It has no actual times, so it's taken as canceled.",
+    "Z2, Mon 1 11:00: crew X was still on Z1, so it passes on no delay.",
+    "Z3, Mon 1 09:00: plane N1 came off Z1, which wasn't planned to go first, so it passes on no delay.",
+    "Z5, Mon 1 17:00: plane N1 last landed at EDI, and not AMS. A flight may be missing.",
+  ]
+  expect tab.is_visible("Times are UTC")
+}
