@@ -2,7 +2,7 @@
 
 @palette { color: #1f5fae; gray: cool; buttons: ink }
 
-:root { --lane-label: 4rem; --radius: 8px }
+:root { --lane-label: 4rem; --radius: 8px; --background: var(--card) }
 body { min-height: 100dvh; background: var(--sidebar); font-variant-numeric: tabular-nums }
 
 /* Each kind of minute has one color all over the page, which its class puts in --tone. */
@@ -30,13 +30,14 @@ body { min-height: 100dvh; background: var(--sidebar); font-variant-numeric: tab
 .masthead p { margin: 0 auto 0 0 }
 
 .work { display: grid; grid-template-columns: minmax(0, 1fr); gap: .75rem }
-.panel { --background: var(--card); padding: .7rem .9rem; border: 1px solid var(--border); border-radius: 12px; background: var(--card) }
+.panel { padding: .7rem .9rem; border: 1px solid var(--border); border-radius: 12px; background: var(--card) }
 .panel > header { display: flex; flex-wrap: wrap; align-items: center; gap: .3rem .75rem; margin-bottom: .4rem }
 .panel h2 { margin: 0; font-size: 1rem }
 .panel h3 { margin: 0 0 .4rem; font-size: .85rem }
 .panel p { margin: 0 }
 .panel :is(td, th) { padding-inline: .35rem }
 .panel [role=tabpanel] { padding: 0; margin: 0 }
+.panel [role=tab] { min-height: 0; padding-block: .2rem; font-weight: 600 }
 .flight-table { max-height: 21rem }
 .hint { font-size: .78rem; color: var(--muted-foreground) }
 

@@ -7,3 +7,11 @@ test "the page opens on an invented week, with a lane for each aircraft" {
   expect tab.texts(css(".aircraft")).map(it => it.replace("G-TRN", "")).join("") == "ABCDEFGHJKLM"
   expect tab.count(css(".bar.new")) > 0 and tab.count(css(".bar.crew")) > 0
 }
+
+test "the page and its ranking fit a phone" {
+  tab = open_tab("/")
+  tab.resize(390, 800)
+  expect not tab.overflows_horizontally(css("html"))
+  expect not tab.overflows_horizontally(css(".ranking"))
+  expect tab.count(css(".tick")) <= 5
+}

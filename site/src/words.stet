@@ -12,6 +12,11 @@ pub fn clock(at: Minute) -> Text {
   "{(at.floor_mod(day) / hour).zero_pad(2)}:{at.floor_mod(hour).zero_pad(2)}"
 }
 
+// Names the day as well, if it isn't the one that the reader has in mind.
+pub fn clock_seen_from(at: Minute, today: Minute) -> Text {
+  if date_of(at) == date_of(today) { clock(at) } else { "{short_day(at)} {clock(at)}" }
+}
+
 pub fn short_day(at: Minute) -> Text { "{weekdays[date_of(at).weekday() - 1]} {date_of(at).day}" }
 
 pub fn long_day(at: Minute) -> Text {
@@ -54,6 +59,7 @@ pub fn verdict(leg: Leg) -> Text {
   "Left {minutes(delay)} late: {leg.split.inherited} inherited from its {source.resource.name} and {leg.split.new} new."
 }
 
+expect (clock_seen_from(5, 600), clock_seen_from(-5, 600)) == ("00:05", "Wed 31 23:55")
 expect (long_day(-1), clock(-1)) == ("Wed 31 Dec", "23:59")
 expect period(Period { start: 0, end: day }) == "Thu 1 Jan"
 expect period(Period { start: 0, end: 2 * day }) == "Thu 1 Jan to Fri 2 Jan"

@@ -6,6 +6,7 @@ import ../rules/ranking { Cause, Scope, rank }
 import ../rules/week { Week }
 import ../source
 import ../words
+import ./screen
 import ./trace { TraceButton }
 
 data CauseRow { leg: Int, flight: Text, detail: Text, own: Int, knock_on: Int, total: Int }
@@ -26,7 +27,7 @@ pub view Causes() {
   live rows = rank(source.week, focus.period, @scope).map(cause => row_for(cause, source.week))
   live columns = [
     column("flight", "Flight", width: 152, cell_class: "wrap"),
-    column("own", "Own", width: 56),
+    column("own", "Own", hidden: screen.is_narrow, width: 56),
     column("knock_on", "Knock-on", width: 96),
     column("total", "Total", width: 64),
   ]

@@ -61,7 +61,6 @@ view FlightTable() {
     column("crew", "Crew", filter: true, width: 66),
     column("delay", "Delay", width: 72, searchable: false),
     column("inherited", "Inherited", width: 92, searchable: false),
-    column("via", "Via", width: 58),
     column("new", "New", width: 64, searchable: false),
     column("absorbed", "Absorbed", width: 98, searchable: false),
     column("note", "Note", width: 130),
@@ -80,6 +79,9 @@ view FlightTable() {
       match field {
         "flight" => <TraceButton leg={row.leg} name={row.flight}/>
         "due" => "{words.short_day(row.due)} {words.clock(row.due)}"
+        "inherited" if row.inherited > 0 => {
+          <span class="muted">"{row.via} "</span> "{row.inherited}"
+        }
         else => "{@table.cell_text(row, field)}"
       }
     }

@@ -7,10 +7,10 @@ test "the table has the period's flights, most delayed first, and a row traces i
   tab = open_example()
   brush_hours(tab, 7.2, 7.8)
   tab.click("Table")
-  expect tab.texts(css(".flight-table tr:has(.row-link) td")).chunks(11).map(row => row.join("|"))
+  expect tab.texts(css(".flight-table tr:has(.row-link) td")).chunks(10).map(row => row.join("|"))
     == [
-      "XY3|Tue 5 07:40|LCY–AMS|G-ONE|BOB|60|50|plane|10|10|Late bags",
-      "XY4|Tue 5 07:50|LCY–DUB|G-TWO|ANN|35|35|crew|0|25|",
+      "XY3|Tue 5 07:40|LCY–AMS|G-ONE|BOB|60|plane 50|10|10|Late bags",
+      "XY4|Tue 5 07:50|LCY–DUB|G-TWO|ANN|35|crew 35|0|25|",
     ]
   tab.type("Search", "dub")
   expect tab.texts(css(".flight-table .row-link")) == ["XY4"]

@@ -4,8 +4,8 @@ import ../rules/flight { Flight }
 import ../source
 
 // These are in pixels, and match lane.css.
-const lane_height = 34
-const bar_middle = 12.5
+const lane_height = 29
+const bar_middle = 10.5
 
 pub view Links() {
   legs = source.week.legs

@@ -8,6 +8,7 @@ import ../source
 import ../words
 import ./brush { Brush }
 import ./mix { Legend, Mix }
+import ./screen
 
 live whole = Axis.over(source.days)
 
@@ -15,6 +16,7 @@ pub view Overview() {
   <section class="panel overview" aria-label="Delay by the hour">
     <header>
       <h2>"Delay by the hour"</h2>
+      if not source.settings.shows_pasted { <span class="badge">"Invented week"</span> }
       if source.sheet.is_utc { <span class="badge">"Times are UTC"</span> }
       <p class="hint">"Drag across it to rank a period's causes."</p>
       <Legend/>
@@ -55,18 +57,21 @@ view Columns() {
 }
 
 view DayButtons() {
+  is_crowded = screen.is_narrow or source.days.length() > 14 * day
+
   <div class="days">
     for midnight in source.days.start..source.days.end by day {
       period = covering(midnight, midnight, day)
       <button
         class="plain"
+        aria-label={words.short_day(midnight)}
         aria-pressed={focus.brushed == period}
         on.click={
           focus.brush(period)
           focus.frame_period()
         }
       >
-        {words.short_day(midnight)}
+        if is_crowded { "{words.date_of(midnight).day}" } else { {words.short_day(midnight)} }
       </button>
     }
   </div>

@@ -1,9 +1,13 @@
 .ruler, .plot { position: relative; margin-left: var(--lane-label) }
 .ruler { height: 1.5rem; overflow: hidden }
-.scroller { max-height: max(26rem, 100dvh - 31rem); overflow: hidden auto; border-top: 1px solid var(--border) }
+.scroller { max-height: max(22rem, 100dvh - 35rem); overflow: hidden auto; border-top: 1px solid var(--border) }
 
 .tick, .gridline { position: absolute; top: 0; bottom: 0; border-left: 1px solid var(--border) }
 .tick { padding: .2rem .3rem; font-size: .72rem; white-space: nowrap; color: var(--muted-foreground) }
+/* A tick reaches to the right edge, so that its label can tell when it would be cut off. */
+.tick { right: 0; container-type: inline-size }
+@container (width < 2.2rem) { .tick span { display: none } }
+
 .midnight { border-color: var(--input); color: var(--foreground); font-weight: 600 }
 
 .plot { cursor: grab; touch-action: pan-y; user-select: none; outline-offset: -2px }

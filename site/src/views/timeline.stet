@@ -10,10 +10,11 @@ import ../words
 import ./brush { Band, Brush }
 import ./lane { AircraftLane }
 import ./links { Links }
+import ./screen
 
 pub view Timeline() {
   var pressed: Size? = none
-  live ticks = focus.axis.ticks(12)
+  live ticks = focus.axis.ticks(if screen.is_narrow { 5 } else { 12 })
 
   <div class="corner">{words.short_day(focus.axis.minute_at(0.0))}</div>
   <div class="ruler"><Ruler ticks={@ticks}/><Brush axis={focus.axis} click_unit={hour}/></div>
@@ -28,7 +29,7 @@ pub view Timeline() {
         ></div>
       }
       <div>
-        for lane in source.lanes row_height 34 {
+        for lane in source.lanes row_height 29 {
           <AircraftLane lane={lane} on.press={@pressed = value}/>
         }
       </div>
@@ -110,7 +111,9 @@ pub view ZoomButtons() {
 view Ruler(ticks: [Minute]) {
   for tick in ticks {
     <span class="tick" class.midnight={tick % day == 0} style.left="{focus.axis.place(tick)}%">
-      if tick % day == 0 { {words.short_day(tick)} } else { {words.clock(tick)} }
+      <span>
+        if tick % day == 0 { {words.short_day(tick)} } else { {words.clock(tick)} }
+      </span>
     </span>
   }
 }

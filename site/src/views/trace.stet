@@ -1,7 +1,7 @@
 // The chosen flight: how its delay divides, what it waited for, and what came of it.
 import icons { Icon }
 import ../focus
-import ../rules/flight { Flight, Times }
+import ../rules/flight { Flight, Minute, Times }
 import ../rules/ranking { rank }
 import ../rules/split { Inbound, Resource }
 import ../rules/totals { Totals }
@@ -39,10 +39,12 @@ pub view Trace() {
 }
 
 view Heading(flight: Flight) {
+  due = flight.planned.departure
+
   <header>
     <h2>"{flight.number} {words.route(flight)}"</h2>
     <p class="muted times">
-      "{words.long_day(flight.planned.departure)} · planned {span(flight.planned)} · flown {span(flight.actual)}"
+      "{words.long_day(due)} · planned {span(flight.planned, due)} · flown {span(flight.actual, due)}"
     </p>
     if not flight.note.is_empty() { <span class="badge warning">{flight.note}</span> }
     <button class="ghost icon small" aria-label="Stop tracing" on.click={focus.choose(none)}>
@@ -58,7 +60,7 @@ view Arrival(leg: Leg, resource: Resource, name: Str, inbound: Inbound?) {
       if inbound is some(came) {
         <b>{name}</b> " came off " <FlightLink at={came.leg}/>
         if came.late > 0 { " {words.minutes(came.late)} late" } else { " on time" }
-        ", ready at {words.clock(came.ready)}. "
+        ", ready at {words.clock_seen_from(came.ready, leg.flight.planned.departure)}. "
         if leg.split.source == came { <span class="badge">"Credited"</span> }
       } else if name.is_empty() {
         "No crew was given."
@@ -103,8 +105,8 @@ pub view TraceButton(leg: Size, name: Str) {
   </button>
 }
 
-fn span(times: Times) -> Text {
-  "{words.clock(times.departure)}–{words.clock(times.arrival)}"
+fn span(times: Times, due: Minute) -> Text {
+  "{words.clock_seen_from(times.departure, due)}–{words.clock(times.arrival)}"
 }
 
 fn totals_of(leg: Leg) -> Totals {
