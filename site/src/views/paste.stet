@@ -1,7 +1,6 @@
 // The dialog for pasting flights. It reads them as they're typed, and says what it would leave out.
 import icons { Icon }
 import uploads
-import extra/code_view
 import widgets/dialog
 import ../input/sheet { Problem, Sheet, read_sheet }
 
@@ -34,26 +33,32 @@ pub view PasteDialog(edit text: Text, on.trace, on.close) {
     <uploads.DropZone class="paste-zone" on.files={load(value)}>
       <h2>"Paste your flights"</h2>
       <Instructions/>
-      <code_view.CodeField
+      <textarea
         aria-label="Flights, as CSV or spreadsheet cells"
         autofocus
+        spellcheck="false"
         value={edit @text}
-        marks={marks_for(@sheet.problems, @text)}
         on.input={@is_file_unreadable = false}
-      />
+        on.paste={
+          // A spreadsheet copies a picture along with its cells, which the zone mustn't take.
+          event.stop_propagation()
+        }
+      ></textarea>
       if @is_file_unreadable {
         <p class="alert danger" role="alert">
           "That file isn't UTF-8 text. Save it as CSV, or copy its cells."
         </p>
       }
       <p role="status">{progress(@sheet)}</p>
-      <Problems problems={@sheet.problems}/>
+      if not @sheet.problems.is_empty() { <Problems problems={@sheet.problems} text={@text}/> }
       <div class="row">
         <uploads.FileButton accept=".csv,.tsv,.txt" multiple={false} on.files={load(value)}>
           <Icon name={icons.file_up}/>"Choose a file"
         </uploads.FileButton>
         if @text.is_blank() {
           <button class="ghost" on.click={@text = example}>"Fill in an example"</button>
+        } else {
+          <button class="ghost" on.click={@text = ""}>"Clear"</button>
         }
         <button class="ghost end" on.click={on.close()}>"Cancel"</button>
         <button class="primary" disabled={@sheet.flights.is_empty()} on.click={on.trace()}>
@@ -76,25 +81,21 @@ view Instructions() {
   </p>
 }
 
-pub view Problems(problems: [Problem]) {
-  if not problems.is_empty() {
-    <ul class="problems">
-      for problem in listed(problems) key problem.line {
-        <li><b>"Line {problem.line}. "</b>{problem.message}</li>
-      }
-      if problems.size > most_problems_listed {
-        <li>"And {problems.size - most_problems_listed} more."</li>
-      }
-    </ul>
-  }
-}
+view Problems(problems: [Problem], text: Str) {
+  live lines: List<Text> = text.lines().map(line => "{line}")
 
-fn listed(problems: [Problem]) -> [Problem] { problems[..min(problems.size, most_problems_listed)] }
-
-fn marks_for(problems: [Problem], text: Str) -> List<code_view.Mark> {
-  lines = text.lines()
-  listed(problems)
-    .map(it => code_view.Mark { line: it.line, start: 0, end: lines.get(it.line - 1)?.size else 0 })
+  <ul class="problems">
+    for problem in problems[..min(problems.size, most_problems_listed)] key problem.line {
+      <li>
+        <b>"Line {problem.line}. "</b>
+        "{problem.message} "
+        <code>"{@lines.get(problem.line - 1) else ""}"</code>
+      </li>
+    }
+    if problems.size > most_problems_listed {
+      <li>"And {problems.size - most_problems_listed} more."</li>
+    }
+  </ul>
 }
 
 fn progress(sheet: Sheet) -> Text {

@@ -25,8 +25,9 @@ test "the dialog says what it will leave out, and closing it keeps the draft and
   draft = "{headings}\n{one_flight}\nZ2,N1,,2027-03-01 12:00,13:00,,"
   tab.type(paste_field, draft)
   expect tab.is_visible("Found 1 flight. 1 has no crew to follow. 1 row will be left out:")
-  expect tab.texts(css(".problems li"))
-    == ["Line 3. It has no actual times, so it's taken as canceled."]
+  expect tab.texts(css(".problems li")) == [
+    "Line 3. It has no actual times, so it's taken as canceled. Z2,N1,,2027-03-01 12:00,13:00,,",
+  ]
   tab.click("Cancel")
   expect tab.count(css(".aircraft")) == 12
   tab.click("Paste flights")
@@ -62,4 +63,13 @@ test "two tabs keep their own weeks, and one doesn't erase what the other pasted
   other.click("Week")
   other.click("Your flights")
   expect other.count(css(".aircraft")) == 2
+}
+
+test "the Tab key leaves the field, and Clear makes room for another week" {
+  tab = open_example()
+  tab.click("Paste flights")
+  tab.press("tab")
+  expect tab.is_focused("Choose a file")
+  tab.click("Clear")
+  expect tab.value(paste_field) == "" and tab.is_disabled("Trace the delays")
 }
