@@ -21,23 +21,24 @@ const mishaps: List<Text> = [
 // While it lasts, departures wait for it to clear, and arrivals have to hold.
 data Weather { name: Text, airports: List<Text>, start: Minute, end: Minute }
 
-fn weather_in(story: Story) -> Weather? {
-  (tuesday, thursday) = (monday + day, monday + 3 * day)
+fn weather_in(story: Story) -> List<Weather> {
   match story {
-    :fog => Weather {
-      name: "Fog",
-      airports: [hub],
-      start: tuesday + 5 * hour,
-      end: tuesday + 7 * hour + 50,
-    }
-    :storms => Weather {
-      name: "Storms",
-      airports: ["AMS", "BRS", "CDG", "LCY", "SOU"],
-      start: thursday + 11 * hour,
-      end: thursday + 14 * hour,
-    }
-    :calm => none
+    :fog => [
+      spell("Fog", hub, day + 5 * hour, 170),
+      spell("Gales", "BGO KOI LSI", 4 * day + 12 * hour, 100),
+      spell("Snow", "AMS CPH CDG", 5 * day + 15 * hour + 30, 130),
+    ]
+    :storms => [
+      spell("Low cloud", "KOI LSI BHD", 5 * day + 15 * hour, 70),
+      spell("Storms", "AMS BRS CDG LCY SOU", 3 * day + 11 * hour, 180),
+    ]
+    :calm => []
   }
+}
+
+fn spell(name: Str, airports: Str, minutes_into_week: Int, length: Int) -> Weather {
+  start = monday + minutes_into_week
+  Weather { name, airports: airports.words().list().map(it => "{it}"), start, end: start + length }
 }
 
 // A story gives the same week every time.
@@ -65,9 +66,9 @@ pub fn invent_week(story: Story) -> List<Flight> {
   flights
 }
 
-fn fly(edit rng: Rng, flight: Flight, ready: Minute, weather: Weather?) -> Flight {
+fn fly(edit rng: Rng, flight: Flight, ready: Minute, weather: [Weather]) -> Flight {
   var departure = max(flight.planned.departure - rng.below(4), ready), note = ""
-  if weather is some(bad) and bad.affects(flight.from, departure) {
+  if weather.first_where(it => it.affects(flight.from, departure)) is some(bad) {
     departure = bad.end + rng.below(50)
     note = "{bad.name} at {flight.from}"
   } else if rng.chance(0.035) {
@@ -78,7 +79,7 @@ fn fly(edit rng: Rng, flight: Flight, ready: Minute, weather: Weather?) -> Fligh
   }
 
   var arrival = departure + flight.planned.arrival - flight.planned.departure + rng.between(-6, 3)
-  if weather is some(bad) and bad.affects(flight.to, arrival) {
+  if weather.any(it => it.affects(flight.to, arrival)) {
     arrival += rng.between(15, 35)
     if note.is_empty() { note = "Held over {flight.to}" }
   }
