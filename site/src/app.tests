@@ -11,7 +11,9 @@ test "the page opens on an invented week, with a lane for each aircraft" {
 
 test "the page and its ranking fit a phone" {
   tab = open_tab("/")
-  tab.resize(390, 800)
+  tab.resize(390, 400)
+  tab.reload()
+  expect tab.bounding_box(css(".masthead")).y == 0.0
   expect not tab.overflows_horizontally(css("html"))
   expect not tab.overflows_horizontally(css(".ranking"))
   expect tab.count(css(".tick")) <= 5

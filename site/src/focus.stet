@@ -2,6 +2,7 @@
 import ./input/invented { Story }
 import ./rules/family { Kin, kin_of }
 import ./rules/framing { frame_days, frame_flight, opening_frame, worst_origin }
+import ./rules/lanes { Lane }
 import ./rules/period { Period }
 import ./source
 
@@ -18,6 +19,18 @@ pub live kin: List<Kin> = if @chosen is some(at) and at < source.week.legs.size 
   kin_of(source.week, at)
 } else {
   []
+}
+
+// The positions of the legs that are lit.
+pub live family = List.filled_by(@kin.size, at => at).filter(at => @kin[at] != :stranger)
+
+// In a large fleet, a delay's lanes may be too far apart to see together.
+pub var hides_unlit_lanes = false
+
+pub live lanes: List<Lane> = if @hides_unlit_lanes and not @kin.is_empty() {
+  source.lanes.filter(lane => lane.legs.any(at => @kin[at] != :stranger))
+} else {
+  source.lanes
 }
 
 pub fn open_story(story: Story) {
@@ -42,6 +55,8 @@ pub fn move(from: F64, to: F64, scale: F64) { @axis = @axis.moved(from, to, scal
 
 pub fn zoom(scale: F64) { move(0.5, 0.5, scale) }
 
+pub fn hide_unlit_lanes(hides: Bool) { @hides_unlit_lanes = hides }
+
 pub fn brush(wanted: Period?) { @brushed = wanted }
 
 pub fn frame_period() { @axis = frame_days(source.week, @period) }
@@ -49,7 +64,12 @@ pub fn frame_period() { @axis = frame_days(source.week, @period) }
 // Chooses a flight from outside the timeline, which then has to bring it into view.
 pub fn go_to(leg: Size) {
   @chosen = leg
-  flight = source.week.legs[leg].flight
-  @axis = frame_flight(source.week, flight, @axis)
-  Window.reveal_row("lanes", flight.aircraft)
+  @axis = frame_flight(source.week, source.week.legs[leg].flight, @axis)
+  reveal_chosen_lane()
+}
+
+pub fn reveal_chosen_lane() {
+  if @chosen is some(at) {
+    Window.reveal_row("lanes", source.week.legs[at].flight.aircraft)
+  }
 }

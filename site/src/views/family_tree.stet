@@ -6,9 +6,8 @@ import ../rules/week { Leg }
 import ../source
 
 pub view FamilyTree(chosen: Size) {
-  live members = List.filled_by(focus.kin.size, at => at).filter(at => focus.kin[at] != :stranger)
   live outline = trees.from_records(
-    @members,
+    focus.family,
     at => item_for(source.week.legs[at], at),
     at => source.week.legs[at].parent().map(parent => "{parent}"),
   )

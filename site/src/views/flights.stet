@@ -7,7 +7,7 @@ import ../focus
 import ../report { flight_rows, to_csv }
 import ../source
 import ../words
-import ./timeline { Timeline, ZoomButtons }
+import ./timeline { LaneControls, Timeline }
 import ./trace { TraceButton }
 
 table Layout | title: Str {
@@ -30,10 +30,8 @@ pub view Flights() {
         view label(choice) { {choice.title} }
       </tabs.Tabs>
       if @layout == :lanes {
-        <p class="hint">
-          "Click a flight to trace it. The thin strip before it is its wait since it was due."
-        </p>
-        <ZoomButtons/>
+        <p class="hint">"Click a flight to trace it. The thin strip before it shows its delay."</p>
+        <LaneControls/>
       } else {
         <p class="hint">"Due to leave {words.period(focus.period)}. The figures are minutes."</p>
         <button class="ghost small" on.click={download()}>

@@ -12,12 +12,12 @@ pub view Links() {
 
   <svg
     class="links"
-    viewBox="0 0 100 {source.lanes.size * lane_height}"
+    viewBox="0 0 100 {focus.lanes.size * lane_height}"
     preserveAspectRatio="none"
     aria-hidden="true"
   >
-    for at, kin in focus.kin key at {
-      if kin != :stranger and legs[at].split.source is some(parent) {
+    for at in focus.family {
+      if legs[at].split.source is some(parent) {
         <g class="link-{parent.resource.name}">
           <Link from={legs[parent.leg].flight} to={legs[at].flight}/>
         </g>
@@ -36,7 +36,7 @@ view Link(from: Flight, to: Flight) {
 }
 
 fn height_of(flight: Flight) -> F64 {
-  row = source.lanes.find_where(lane => lane.aircraft == flight.aircraft)
-    else panic("every aircraft has a lane")
+  row = focus.lanes.find_where(lane => lane.aircraft == flight.aircraft)
+    else panic("every lit flight has a lane")
   F64(row * lane_height) + bar_middle
 }

@@ -1,6 +1,7 @@
 .ruler, .plot { position: relative; margin-left: var(--lane-label) }
 .ruler { height: 1.5rem; overflow: hidden }
-.scroller { max-height: max(22rem, 100dvh - 35rem); overflow: hidden auto; border-top: 1px solid var(--border) }
+.scroller { max-height: max(23.5rem, 100dvh - 34rem); overflow: hidden auto; scroll-padding-top: 1.6rem }
+.head { position: sticky; top: 0; z-index: 1; border-bottom: 1px solid var(--border); background: var(--card) }
 
 .tick, .gridline { position: absolute; top: 0; bottom: 0; border-left: 1px solid var(--border) }
 .tick { padding: .2rem .3rem; font-size: .72rem; white-space: nowrap; color: var(--muted-foreground) }
@@ -12,4 +13,4 @@
 
 .plot { cursor: grab; touch-action: pan-y; user-select: none; outline-offset: -2px }
 .corner { float: left; padding-top: .2rem; font-size: .72rem; font-weight: 600 }
-.zoom { display: flex; margin-left: auto }
+.controls { display: flex; margin-left: auto }

@@ -16,9 +16,18 @@ pub view Timeline() {
   var pressed: Size? = none
   live ticks = focus.axis.ticks(if screen.is_narrow { 5 } else { 12 })
 
-  <div class="corner">{words.short_day(focus.axis.minute_at(0.0))}</div>
-  <div class="ruler"><Ruler ticks={@ticks}/><Brush axis={focus.axis} click_unit={hour}/></div>
+  task reveal_chosen {
+    restart on focus.lanes
+
+    await next_draw()
+    focus.reveal_chosen_lane()
+  }
+
   <div class="scroller" id="lanes">
+    <div class="head">
+      <div class="corner">{words.short_day(focus.axis.minute_at(0.0))}</div>
+      <div class="ruler"><Ruler ticks={@ticks}/><Brush axis={focus.axis} click_unit={hour}/></div>
+    </div>
     <Plot pressed={edit @pressed}>
       <Band axis={focus.axis}/>
       for tick in @ticks {
@@ -29,7 +38,7 @@ pub view Timeline() {
         ></div>
       }
       <div>
-        for lane in source.lanes row_height 29 {
+        for lane in focus.lanes row_height 29 {
           <AircraftLane lane={lane} on.press={@pressed = value}/>
         }
       </div>
@@ -82,10 +91,17 @@ fn follow(motion: gestures.Motion, width: F64) {
   }
 }
 
-pub view ZoomButtons() {
+pub view LaneControls() {
   shows_all = focus.axis == Axis.over(source.days)
 
-  <div class="zoom">
+  <div class="controls">
+    <button
+      class="ghost small"
+      aria-pressed={focus.hides_unlit_lanes}
+      on.click={focus.hide_unlit_lanes(not focus.hides_unlit_lanes)}
+    >
+      "Lit lanes only"
+    </button>
     <button
       class="ghost icon small"
       aria-label="Zoom out"

@@ -1,5 +1,5 @@
-import test_tabs { BrowserTab, css }
-import ./steps { open_example }
+import test_tabs { BrowserTab, css, open_tab }
+import ./steps { open_example, trace_rows }
 
 with test_tabs
 
@@ -90,4 +90,17 @@ test "a drag or an interrupted touch on a flight doesn't choose it, and a click 
   tab.pointer_down()
   tab.pointer_up()
   expect lit(tab)[1] == ""
+}
+
+test "a large fleet opens at its worst delay, and can be cut down to the lit lanes" {
+  tab = open_tab("/")
+  rows = List.filled_by(80, n => "A{n},A{n},,2027-03-01 10:00,11:00,10:00,11:00")
+    + ["Z1,Z,X,2027-03-01 10:00,11:00,10:50,11:50", "Z2,A1,X,2027-03-01 11:40,12:40,12:15,13:15"]
+  trace_rows(tab, rows.map(row => row[..]))
+  expect tab.bounding_box("Z1, Mon 1 10:00").overlaps(tab.bounding_box(css("#lanes")))
+  tab.click("Lit lanes only")
+  expect tab.texts(css(".aircraft")) == ["A1", "Z"]
+  expect tab.bounding_box(css(".link-crew .line")).height.round() == 29.0
+  tab.click("Stop tracing")
+  expect tab.count(css(".aircraft")) > 10
 }
