@@ -1,4 +1,5 @@
 import test_tabs { css, open_tab }
+import ./views/steps { open_example, trace_rows }
 
 with test_tabs
 
@@ -17,4 +18,26 @@ test "the page and its ranking fit a phone" {
   expect not tab.overflows_horizontally(css("html"))
   expect not tab.overflows_horizontally(css(".ranking"))
   expect tab.count(css(".tick")) <= 5
+}
+
+test "a week with no delays says so" {
+  tab = open_tab("/")
+  trace_rows(tab, ["Z1,N1,X,2027-03-01 10:00,11:00,09:55,10:50"])
+  expect tab.is_visible("No delays") and tab.is_visible("0 min of departure delay")
+  tab.click("Z1, Mon 1 10:00")
+  expect tab.texts(css(".verdict")) == ["Left on time."]
+}
+
+test "saved settings that are damaged, or have no flights, still give a page" {
+  tab = open_tab("/")
+  tab.store(:local, "knock-on", each("oops", `{"pasted":"oops","shows_pasted":true}`))
+  tab.reload()
+  trace_rows(tab, ["Z1,N1,X,2027-03-01 10:00,11:00,10:20,11:20"])
+  expect tab.is_visible("20 min of departure delay")
+}
+
+test "the page survives random use" {
+  set_time_limit(120s)
+
+  expect open_example().run_random_steps(80) succeeds
 }

@@ -96,6 +96,10 @@ fn read_row(line: Size, cells: Cells) -> Row {
   date = due_out.date
     else time.Date.parse(cells.get(:date) else "")
     else fail Unreadable { why: "Its planned departure needs a date, such as 2027-01-05." }
+
+  // The timeline names the days on either side, which the calendar's first and last years may lack.
+  if date.year is 0 | 9999 { fail Unreadable { why: "Its year is out of range." } }
+
   planned = times("planned", due_out.on(date), due_in)
   flight = Flight {
     number: needed(cells, :flight),

@@ -76,3 +76,10 @@ test "no text makes the reader panic" (text: Text) {
   _ = read_sheet(text)
   _ = read_sheet("{headings}\n{good_row}{text}")
 }
+
+test "a flight that would run off the end of the calendar is refused" {
+  expect problems_in("{headings}\nF1,A,X,9999-12-31 23:00,00:30,23:00,00:30")
+    == ["2: Its year is out of range."]
+  expect problems_in("{headings}\nF1,A,X,0000-01-01 00:00,01:00,23:55,01:00")
+    == ["2: Its year is out of range."]
+}

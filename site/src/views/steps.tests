@@ -15,6 +15,7 @@ pub fn open_example() -> BrowserTab {
 
 pub fn trace_rows(tab: BrowserTab, rows: [Str]) {
   tab.click("Paste flights")
+  tab.type(paste_field, "")
   tab.paste(paste_field, "{headings}\n{rows.join("\n")}")
   tab.click("Trace the delays")
 }

@@ -59,7 +59,7 @@ view Arrival(leg: Leg, resource: Resource, name: Str, inbound: Inbound?) {
     <span>
       if inbound is some(came) {
         <b>{name}</b> " came off " <FlightLink at={came.leg}/>
-        if came.late > 0 { " {words.minutes(came.late)} late" } else { " on time" }
+        if came.late > 0 { ", {words.minutes(came.late)} late" } else { " on time" }
         ", ready at {words.clock_seen_from(came.ready, leg.flight.planned.departure)}. "
         if leg.split.source == came { <span class="badge">"Credited"</span> }
       } else if name.is_empty() {

@@ -12,14 +12,14 @@ test "a flight whose plane and crew were both late credits the one that was read
   ]
   expect tab.texts(css(".trace dd")) == ["50", "0", "10", "10"]
   expect tab.texts(css(".inbounds li")) == [
-    "G-ONE came off XY1 60 min late, ready at 08:30. Credited",
-    "BOB came off XY2 5 min late, ready at 07:40.",
+    "G-ONE came off XY1, 60 min late, ready at 08:30. Credited",
+    "BOB came off XY2, 5 min late, ready at 07:40.",
   ]
   tab.click("XY4, Tue 5 07:50")
   expect tab.texts(css(".trace dd")) == ["0", "35", "0", "25"]
   expect tab.texts(css(".inbounds li")) == [
-    "G-TWO came off XY2 5 min late, ready at 07:45.",
-    "ANN came off XY1 60 min late, ready at 08:25. Credited",
+    "G-TWO came off XY2, 5 min late, ready at 07:45.",
+    "ANN came off XY1, 60 min late, ready at 08:25. Credited",
   ]
 }
 
