@@ -17,6 +17,14 @@ pub fn rank(week: Week, period: Period, scope: Scope) -> List<Cause> {
   claim every cause in result { is_exact(cause, week.legs, period, scope) }
   claim every cause in result { scope == :felt or period.has(week.legs[cause.origin].flight) }
 
+  // No flight that caused any delay is left out.
+  claim every at, leg in week.legs {
+    if (scope == :felt or period.has(leg.flight))
+        and new_in(period, leg) + traced_to(at, week.legs, period, scope) > 0 {
+      any cause in result { cause.origin == at }
+    }
+  }
+
   // Every minute of delay that was felt in the period is put down to a cause, and only once.
   claim if scope == :felt {
     result.sum(caused) == week.legs.sum(leg => delay_in(period, leg))
@@ -29,6 +37,7 @@ pub fn rank(week: Week, period: Period, scope: Scope) -> List<Cause> {
 
 // Returns a cause for each leg, including those that caused nothing.
 fn all_causes(week: Week, period: Period, scope: Scope) -> List<Cause> {
+  claim result.size == week.legs.size and every at in 0..result.size { result[at].origin == at }
   claim every cause in result { is_exact(cause, week.legs, period, scope) }
   claim if scope == :felt {
     result.sum(caused) == week.legs.sum(leg => delay_in(period, leg))
