@@ -24,8 +24,6 @@ fn is_below(week: Week, child: Size, elder: Size) -> Bool {
 
   var at = child
   while at > elder {
-    invariant at < week.legs.size and descends(week, at, elder) == descends(week, child, elder)
-
     at = week.legs[at].parent() else return false
     if at == elder { return true }
   }

@@ -46,7 +46,6 @@ fn all_causes(week: Week, period: Period, scope: Scope) -> List<Cause> {
   legs = week.legs
   var causes = List.filled_by(legs.size, origin => Cause { origin, own: 0 })
   for at, leg in legs {
-    invariant causes.size == legs.size
     invariant every i in 0..legs.size {
       causes[i].origin == i
         and causes[i].knock_on == traced_to(i, legs[..at], period, scope)
@@ -70,13 +69,7 @@ fn charge(edit causes: List<Cause>, shares: [Share]) {
   claim causes.sum(caused) == (old causes).sum(caused) + shares.sum(it => it.minutes)
   claim every i in 0..causes.size { has_grown((old causes)[i], causes[i], owed_to(i, shares)) }
 
-  for at, share in shares {
-    invariant causes.size == old causes.size
-    invariant causes.sum(caused) == (old causes).sum(caused) + shares[..at].sum(it => it.minutes)
-    invariant every i in 0..causes.size {
-      has_grown((old causes)[i], causes[i], owed_to(i, shares[..at]))
-    }
-
+  for share in shares {
     edit cause = causes[share.origin]
     cause.knock_on += share.minutes
     cause.flights_hit += 1
