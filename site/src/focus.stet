@@ -53,13 +53,23 @@ pub fn choose(leg: Size?) { @chosen = leg }
 
 pub fn move(from: F64, to: F64, scale: F64) { @axis = @axis.moved(from, to, scale, source.days) }
 
-pub fn zoom(scale: F64) { move(0.5, 0.5, scale) }
+// Zooms about the chosen flight if that's in view, and otherwise about the middle.
+pub fn zoom(scale: F64) {
+  place = @chosen.map(at => @axis.place(source.week.legs[at].flight.actual.departure))
+  pivot = if place is some(percent) and 0.0 <= percent <= 100.0 { percent / 100.0 } else { 0.5 }
+  move(pivot, pivot, scale)
+}
 
 pub fn hide_unlit_lanes(hides: Bool) { @hides_unlit_lanes = hides }
 
 pub fn brush(wanted: Period?) { @brushed = wanted }
 
-pub fn frame_period() { @axis = frame_days(source.week, @period) }
+// A trace that's left behind is dropped, or it would dim every flight in view.
+pub fn frame_period() {
+  @axis = frame_days(source.week, @period)
+  lit_times = @family.map(at => source.week.legs[at].flight.actual)
+  if not lit_times.any(it => @axis.shows(it.departure, it.arrival)) { @chosen = none }
+}
 
 // Chooses a flight from outside the timeline, which then has to bring it into view.
 pub fn go_to(leg: Size) {

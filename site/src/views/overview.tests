@@ -56,7 +56,10 @@ test "the slider's keys move the brush, but can't make it empty" {
 
 test "a day's button takes the timeline there, and another week starts afresh" {
   tab = open_tab("/")
+  tab.click("Tue 5")
+  expect tab.count(css("[data-kin=stranger]")) > 0
   tab.click("Fri 8")
+  expect tab.count(css("[data-kin=stranger]")) == 0
   expect period_of(tab) == "Fri 8 Jan" and tab.texts(css(".corner")) == ["Fri 8"]
   tab.click("Week")
   tab.click("Storms in the south (invented)")

@@ -39,6 +39,11 @@ test "buttons and keys zoom" {
   tab = open_example()
   tab.click("Fit all days")
   expect tab.texts(css(".tick"))[..2] == ["Tue 5", "02:00"] and tab.is_disabled("Zoom out")
+  before = tab.bounding_box("XY1, Tue 5 06:00").x
+  tab.click("Zoom in")
+  expect (tab.bounding_box("XY1, Tue 5 06:00").x - before).abs() < 0.1
+  tab.click("Zoom out")
+  tab.click("Stop tracing")
   tab.click("Zoom in")
   expect tab.texts(css(".tick"))[..2] == ["06:00", "07:00"]
   tab.press_in(css("#plot"), "0")
