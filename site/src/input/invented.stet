@@ -26,7 +26,7 @@ fn weather_in(story: Story) -> List<Weather> {
     :fog => [
       spell("Fog", hub, day + 5 * hour, 170),
       spell("Gales", "BGO KOI LSI", 4 * day + 12 * hour, 100),
-      spell("Snow", "AMS CPH CDG", 5 * day + 15 * hour + 30, 130),
+      spell("Snow", "AMS CPH CDG", 5 * day + 12 * hour, 130),
     ]
     :storms => [
       spell("Low cloud", "KOI LSI BHD", 5 * day + 15 * hour, 70),
