@@ -1,5 +1,5 @@
 import test_tabs { css, open_tab }
-import ./views/steps { open_example, trace_rows }
+import ./views/steps { headings, open_example, trace_rows }
 
 with test_tabs
 
@@ -40,4 +40,24 @@ test "the page survives random use" {
   set_time_limit(120s)
 
   expect open_example().run_random_steps(80) succeeds
+}
+
+// Each day, each of 180 planes starts 20 minutes late, and has no slack in its eight flights.
+test "a week of ten thousand flights adds up" {
+  set_time_limit(120s)
+
+  var text = "{headings}"
+  for plane in 0..180 {
+    for turn in 0..7 * 8 {
+      (date, hour) = ("2027-03-0{turn / 8 + 1}", 10 + turn % 8)
+      text += "\nF{plane}-{hour},N{plane},C{plane},{date} {hour}:00,{hour}:30,{hour}:20,{hour}:50"
+    }
+  }
+
+  tab = open_tab("/")
+  tab.add_file("week.csv", "text/csv", text.bytes)
+  tab.click("Paste flights")
+  tab.drop_files(css(".paste-zone"), ["week.csv"])
+  tab.click("Trace the delays")
+  expect tab.texts(css(".summary dd")) == ["176,400", "0", "25,200", "21,600"]
 }

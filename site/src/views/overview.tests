@@ -65,3 +65,28 @@ test "a day's button takes the timeline there, and another week starts afresh" {
   tab.click("Storms in the south (invented)")
   expect period_of(tab).starts_with("Mon 4 Jan to") and tab.texts(css(".corner")) == ["Thu 7"]
 }
+
+test "the columns and the period's bar are divided among the right kinds of minutes" {
+  tab = open_example()
+  (chart, meter) =
+    (tab.bounding_box(css("#hours .brush")), tab.bounding_box(css(".summary .meter")))
+  for (kind, minutes) in [("plane", 95.0), ("crew", 35.0), ("new", 83.0)] {
+    var height = 0.0
+    for box in tab.bounding_boxes(css(".column .{kind}")) { height += box.height }
+    expect (height / chart.height * 95.0).round() == minutes
+    expect (tab.bounding_box(css(".summary .meter .{kind}")).width / meter.width * 213.0).round()
+      == minutes
+  }
+}
+
+test "the band covers the brushed hours, on the chart and on the lanes" {
+  tab = open_example()
+  brush_hours(tab, 7.5, 9.5)
+  (chart, band) = (tab.bounding_box(css("#hours")), tab.bounding_box(css("#hours .band")))
+  expect [band.x - chart.x, band.width].map(it => (it / chart.width * 24.0).round()) == [7.0, 3.0]
+
+  on_lanes = tab.bounding_box(css("#plot .band"))
+  for (edge, tick) in [(on_lanes.x, "07:00"), (on_lanes.x + on_lanes.width, "10:00")] {
+    expect (edge - tab.bounding_box(css(".tick", text: tick)).x).abs() < 0.1
+  }
+}

@@ -1,5 +1,5 @@
 import test_tabs { css, open_tab }
-import ./steps { open_example, trace_rows }
+import ./steps { brush_hours, open_example, trace_rows }
 
 with test_tabs
 
@@ -61,4 +61,12 @@ test "clicking a flight doesn't scroll a short window" {
   tab.click("XY5, Tue 5 09:40")
   expect tab.texts(css(".family .chosen")) == ["XY5 45 via plane"]
   expect tab.bounding_box(css(".masthead")).y == 0.0
+}
+
+test "what a flight's delay cost doesn't depend on the brush" {
+  tab = open_example()
+  brush_hours(tab, 9.2, 9.8)
+  expect tab.texts(css(".verdict")) == [
+    "Left 60 min late, all of it new. The delay that started here cost 3 later flights 115 min.",
+  ]
 }
