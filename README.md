@@ -22,7 +22,7 @@ These are proved for any flights, whenever the calculation returns:
 - When both the plane and the crew arrive late, the inherited minutes are counted once, and credited to whichever was ready last. A tie goes to the plane.
 - No flight inherits delay from a later one. The flight that it inherits from, and each one that its minutes started on, was planned to leave before it and had landed by the time it left.
 - A flight inherits its wait for the credited plane or crew, but never more than its own delay, or than that one arrived late. The rest of the worse late arrival counts as absorbed.
-- The ranking is in order of total minutes, and leaves out no flight that caused any. Each total is the flight's own new minutes plus those traced to it. The totals that were felt in a period add up to that period's delay.
+- The ranking is in order of total minutes, and leaves out no delay that started in the period and cost a minute, or none that was felt in it, whichever is asked for. Each total is the flight's own new minutes plus those traced to it. The totals that were felt in a period add up to that period's delay.
 - The flights that are picked to be lit are just the chosen one, its ancestors and its descendants.
 - Every flight that was read is in the week once.
 
