@@ -21,15 +21,27 @@ pub fn inbound(
   turn: Size,
 ) -> Inbound {
   claim result.resource == resource and result.leg == leg
-  claim result.late == max(0, previous.actual.arrival - previous.planned.arrival)
-  claim previous.actual.arrival <= result.ready <= previous.actual.arrival + turn
-  claim if next.planned.departure - previous.planned.arrival >= turn {
-    result.ready == previous.actual.arrival + turn
+  claim result.late == landed_late(previous) and result.ready == ready_at(previous, next, turn)
+
+  // If the timetable could be flown at all, an arrival holds up the next flight by no more than it
+  // was late.
+  claim if previous.planned.arrival <= next.planned.departure {
+    result.ready - next.planned.departure <= result.late
   }
 
   planned_ground = max(0, next.planned.departure - previous.planned.arrival)
   ready = previous.actual.arrival + min(turn, planned_ground)
   Inbound { resource, leg, late: previous.arrival_delay(), ready }
+}
+
+pub spec fn landed_late(flight: Flight) -> Int {
+  max(0, flight.actual.arrival - flight.planned.arrival)
+}
+
+pub spec fn ready_at(previous: Flight, next: Flight, turn: Int) -> Int {
+  planned_turn = next.planned.departure - previous.planned.arrival
+  needed = if planned_turn >= turn { turn } else if planned_turn > 0 { planned_turn } else { 0 }
+  previous.actual.arrival + needed
 }
 
 // All the inherited minutes go to one `source`, so none can be counted twice.

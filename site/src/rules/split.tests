@@ -42,3 +42,9 @@ test "a flight that arrived on time passes nothing on, however tight the timetab
   expect outcome(60, plane: hop("A", "x", 170)) == (0, 60, 0, none)
   expect outcome(60, plane: hop("A", "x", 170, late: 5)) == (5, 55, 0, :plane)
 }
+
+test "a turn takes the usual time, or as little as the timetable allowed" {
+  (planned_turn, needed) = each((31, 30), (30, 30), (29, 29), (1, 1), (0, 0), (-10, 0))
+  (previous, next) = (hop("A", "x", 0, late: 40), hop("A", "x", 60 + planned_turn, late: 90))
+  expect inbound(:plane, 0, previous, next, 30).ready == 100 + needed
+}

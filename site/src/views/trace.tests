@@ -23,6 +23,23 @@ test "a flight whose plane and crew were both late credits the one that was read
   ]
 }
 
+// With its full 30 minutes, the plane would be ready at 10:00, and be credited with all 50.
+test "a turn that was planned short decides who is credited" {
+  tab = open_tab("/")
+  trace_rows(tab, [
+    "Z1,N1,X,2027-03-01 08:00,09:00,08:30,09:30",
+    "Z2,N2,Y,2027-03-01 07:30,08:30,08:25,09:25",
+    "Z3,N1,Y,2027-03-01 09:10,10:10,10:00,11:00",
+  ])
+  tab.click("Z3, Mon 1 09:10")
+  expect tab.texts(css(".verdict")) == ["Left 50 min late: 40 inherited from its crew and 10 new."]
+  expect tab.texts(css(".trace dd")) == ["0", "40", "10", "15"]
+  expect tab.texts(css(".inbounds li")) == [
+    "N1 came off Z1, 30 min late, ready at 09:40.",
+    "Y came off Z2, 55 min late, ready at 09:50. Credited",
+  ]
+}
+
 test "inherited minutes are listed by where they started, which can be visited" {
   tab = open_example()
   tab.click("XY5, Tue 5 09:40")
