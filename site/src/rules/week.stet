@@ -2,7 +2,7 @@
 import json { Json }
 import ./flight { Flight }
 import ./shares { Share, shrink }
-import ./split { Inbound, Resource, Split, inbound, is_fair, split }
+import ./split { Inbound, Resource, Split, inbound, is_fair, landed_late, ready_at, split }
 
 pub type TurnMinutes = Int where 0 <= it <= 600, "Enter from 0 to 600 minutes."
 
@@ -25,9 +25,53 @@ pub type Leg {
 // The position of the flight that this one inherited its delay from.
 pub fn Leg.parent(self) -> Size? { @split.source?.leg }
 
-// The legs are in the order that they left.
-pub type Week { pub readonly legs: List<Leg> }
+pub type Week { pub readonly legs: List<Leg>, pub readonly turns: Turns }
+  claim every at in 1..@legs.size { left_in_order(@legs[at - 1].flight, @legs[at].flight) }
+  claim every at in 0..@legs.size { is_connected(@legs[..at], @legs[at], @turns) }
   claim every at in 0..@legs.size { looks_back(@legs, at, @legs[at]) }
+
+// Of two flights that left together, the one that was due first comes first.
+spec fn left_in_order(first: Flight, second: Flight) -> Bool {
+  if first.actual.departure == second.actual.departure {
+    first.planned.departure <= second.planned.departure
+  } else {
+    first.actual.departure < second.actual.departure
+  }
+}
+
+// A leg's plane and its crew each come from the last flight that they left on before it.
+spec fn is_connected(before: [Leg], leg: Leg, turns: Turns) -> Bool {
+  flight = leg.flight
+  by_plane = before.find_last_where(it => it.flight.aircraft == flight.aircraft)
+  by_crew = before.find_last_where(it => it.flight.crew == flight.crew)
+
+  came_off(leg.plane, :plane, before, by_plane, flight, turns.plane)
+    and if flight.crew == "" {
+      leg.crew is none
+    } else {
+      came_off(leg.crew, :crew, before, by_crew, flight, turns.crew)
+    }
+}
+
+// There's a connection just when the last flight is an earlier one, and it has that flight's times.
+spec fn came_off(
+  found: Inbound?,
+  resource: Resource,
+  before: [Leg],
+  last: Int?,
+  flight: Flight,
+  turn: Int,
+) -> Bool {
+  at = last else return found is none
+  previous = before.get(at)?.flight else return false
+  came = found else return not is_earlier(previous, flight)
+
+  is_earlier(previous, flight)
+    and came.resource == resource
+    and came.leg == at
+    and came.late == landed_late(previous)
+    and came.ready == ready_at(previous, flight, turn)
+}
 
 // No flight inherits from a later one, either directly or through others.
 spec fn looks_back(legs: [Leg], at: Int, leg: Leg) -> Bool {
@@ -49,6 +93,7 @@ spec fn is_earlier(first: Flight, second: Flight) -> Bool {
 
 pub fn Week.new(flights: [Flight], turns: Turns) -> Week {
   claim is_permutation(result.legs.map(leg => leg.flight), flights)
+  claim result.turns == turns
 
   flown = flights.sorted_by(flight => (flight.actual.departure, flight.planned.departure))
   var legs = List<Leg>()
@@ -56,6 +101,14 @@ pub fn Week.new(flights: [Flight], turns: Turns) -> Week {
   for at, flight in flown {
     invariant identical(legs.map(leg => leg.flight), flown[..at])
     invariant every done in 0..at { looks_back(legs, done, legs[done]) }
+    invariant every done in 0..at { is_connected(legs[..done], legs[done], turns) }
+    invariant every name: Text {
+      last_of_plane.get(name) == legs.find_last_where(it => it.flight.aircraft == name)
+    }
+
+    invariant not last_of_crew.has("") and every name: Text {
+      name == "" or last_of_crew.get(name) == legs.find_last_where(it => it.flight.crew == name)
+    }
 
     plane = connect(:plane, legs, last_of_plane.get(flight.aircraft), flight, turns.plane)
     crew = connect(:crew, legs, last_of_crew.get(flight.crew), flight, turns.crew)
@@ -64,7 +117,7 @@ pub fn Week.new(flights: [Flight], turns: Turns) -> Week {
     if not flight.crew.is_empty() { last_of_crew[flight.crew] = at }
   }
 
-  Week { legs }
+  Week { legs, turns }
 }
 
 // Flights that overlap, or were flown out of their planned order, aren't connected.
@@ -87,4 +140,36 @@ fn next_leg(legs: [Leg], flight: Flight, plane: Inbound?, crew: Inbound?) -> Leg
 // A flight lands with the minutes that it inherited, and those that it lost itself.
 fn shares_on_arrival(leg: Leg, at: Size) -> List<Share> {
   leg.shares + [Share { origin: at, minutes: leg.split.new + leg.flight.lost_en_route() }]
+}
+
+// The brief's rule for a late plane and a late crew, in terms of nothing but the flights' times.
+pub proof fn the_last_ready_is_credited(week: Week, at: Size, by_plane: Size, by_crew: Size) {
+  require by_plane < at and by_crew < at and at < week.legs.size
+
+  spec legs = week.legs
+  spec (flight, parts) = (legs[at].flight, legs[at].split)
+  spec (plane, crew) = (legs[by_plane].flight, legs[by_crew].flight)
+
+  require plane.aircraft == flight.aircraft and crew.crew == flight.crew and flight.crew != ""
+  require every between in by_plane + 1..at { legs[between].flight.aircraft != flight.aircraft }
+  require every between in by_crew + 1..at { legs[between].flight.crew != flight.crew }
+  require is_earlier(plane, flight) and landed_late(plane) > 0
+  require is_earlier(crew, flight) and landed_late(crew) > 0
+
+  spec plane_ready = ready_at(plane, flight, week.turns.plane)
+  spec crew_ready = ready_at(crew, flight, week.turns.crew)
+  claim if parts.source is some(source) {
+    if crew_ready > plane_ready {
+      source.resource == :crew and source.leg == by_crew
+    } else {
+      source.resource == :plane and source.leg == by_plane
+    }
+  }
+
+  // If the timetable could be flown at all, no minute spent waiting for either is called new, and
+  // no other minute is called inherited.
+  spec waited_until = min(flight.actual.departure, max(plane_ready, crew_ready))
+  claim if max(plane.planned.arrival, crew.planned.arrival) <= flight.planned.departure {
+    parts.inherited == max(0, waited_until - flight.planned.departure)
+  }
 }

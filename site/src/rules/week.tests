@@ -16,6 +16,23 @@ test "minutes lost on the way belong to the flight that lost them" {
   expect legs[1].shares == [Share { origin: 0, minutes: 40 }]
 }
 
+// Returns the last flight's minutes: via its plane, via its crew, new and absorbed.
+fn last_split(flights: [Flight], turns: Turns = Turns {}) -> (Int, Int, Int, Int) {
+  parts = Week(flights, turns).legs[flights.size - 1].split
+  (parts.inherited_by(:plane), parts.inherited_by(:crew), parts.new, parts.absorbed)
+}
+
+test "a plane and a crew that land together each take their own turn" {
+  flights = [hop("A", "x", 0, late: 50), hop("A", "x", 120, late: 45)]
+  expect last_split(flights, Turns { plane: 40, crew: 20 }) == (30, 0, 15, 20)
+  expect last_split(flights, Turns { plane: 20, crew: 35 }) == (0, 25, 20, 25)
+}
+
+test "a plane that was due in after its next flight was due out is blamed for just its lateness" {
+  (crew, plane) = (hop("B", "x", 0, late: 50), hop("A", "y", 80, late: 5))
+  expect last_split([crew, plane, hop("A", "x", 85, late: 60)]) == (5, 0, 55, 45)
+}
+
 fn inherits_nothing(flights: [Flight]) -> Bool {
   Week(flights, Turns {}).legs.all(leg => leg.split.inherited == 0)
 }
