@@ -11,6 +11,18 @@ pub fn kin_of(week: Week, chosen: Size) -> List<Kin> {
   claim every at in 0..result.size { (result[at] == :ancestor) == descends(week, chosen, at) }
   claim every at in 0..result.size { (result[at] == :descendant) == descends(week, at, chosen) }
 
+  // The ranking is made of the shares, so these keep it in step with what's lit.
+  claim every share in week.legs[chosen].shares { result[share.origin] == :ancestor }
+  claim every at, leg in week.legs {
+    every share in leg.shares { share.origin != chosen or result[at] == :descendant }
+  }
+
+  prove every at in 0..week.legs.size {
+    every share in week.legs[at].shares { descends(week, at, share.origin) }
+  } by {
+    origins_are_ancestors(week, at)
+  }
+
   List.filled_by(week.legs.size, at => {
     if at == chosen { return Kin.chosen }
     if is_below(week, chosen, at) { return Kin.ancestor }
@@ -38,4 +50,12 @@ spec fn descends(week: Week, child: Size, elder: Size) -> Bool {
 
   source = week.legs[child].split.source else return false
   source.leg == elder or descends(week, source.leg, elder)
+}
+
+proof fn origins_are_ancestors(week: Week, at: Size) {
+  require at < week.legs.size
+  decreases at
+  claim every share in week.legs[at].shares { descends(week, at, share.origin) }
+
+  if week.legs[at].split.source is some(source) { origins_are_ancestors(week, source.leg) }
 }

@@ -29,6 +29,7 @@ pub type Week { pub readonly legs: List<Leg>, pub readonly turns: Turns }
   claim every at in 1..@legs.size { left_in_order(@legs[at - 1].flight, @legs[at].flight) }
   claim every at in 0..@legs.size { is_connected(@legs[..at], @legs[at], @turns) }
   claim every at in 0..@legs.size { looks_back(@legs, at, @legs[at]) }
+  claim every leg in @legs { is_handed_down(@legs, leg) }
 
 // Of two flights that left together, the one that was due first comes first.
 spec fn left_in_order(first: Flight, second: Flight) -> Bool {
@@ -91,6 +92,15 @@ spec fn is_earlier(first: Flight, second: Flight) -> Bool {
     and first.actual.departure < first.actual.arrival <= second.actual.departure
 }
 
+// Each inherited minute started on the flight that it was inherited from, or came down through it.
+spec fn is_handed_down(legs: [Leg], leg: Leg) -> Bool {
+  source = leg.split.source else return leg.shares.is_empty()
+  parent = legs.get(source.leg) else return false
+  every share in leg.shares {
+    share.origin == source.leg or any carried in parent.shares { carried.origin == share.origin }
+  }
+}
+
 pub fn Week.new(flights: [Flight], turns: Turns) -> Week {
   claim is_permutation(result.legs.map(leg => leg.flight), flights)
   claim result.turns == turns
@@ -102,6 +112,7 @@ pub fn Week.new(flights: [Flight], turns: Turns) -> Week {
     invariant identical(legs.map(leg => leg.flight), flown[..at])
     invariant every done in 0..at { looks_back(legs, done, legs[done]) }
     invariant every done in 0..at { is_connected(legs[..done], legs[done], turns) }
+    invariant every done in legs { is_handed_down(legs, done) }
     invariant every name: Text {
       last_of_plane.get(name) == legs.find_last_where(it => it.flight.aircraft == name)
     }
