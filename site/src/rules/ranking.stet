@@ -1,6 +1,6 @@
 // Ranks the original delays by the minutes of departure delay that each one caused.
 import ./period { Period }
-import ./shares { Share }
+import ./shares { Share, owed_to }
 import ./week { Leg, Week }
 
 // There are two things to ask about a period. `started` takes the delays that began in it, and
@@ -88,10 +88,6 @@ spec fn traced_to(origin: Int, legs: [Leg], period: Period, scope: Scope) -> Int
   } else {
     0
   })
-}
-
-spec fn owed_to(origin: Int, shares: [Share]) -> Int {
-  shares.sum(share => if share.origin == origin { share.minutes } else { 0 })
 }
 
 spec fn caused(cause: Cause) -> Int { cause.own + cause.knock_on }

@@ -7,11 +7,22 @@ pub data Share { origin: Size, minutes: Int } where minutes >= 0
 // rounding is carried to the next, and a share that's left with nothing is dropped.
 pub fn shrink(shares: [Share], kept: Int) -> List<Share> {
   require 0 < kept <= shares.sum(it => it.minutes)
+  proved require has_each_origin_once(shares)
   claim result.sum(it => it.minutes) == kept
   claim every part in result {
     any share in shares {
       share.origin == part.origin and 0 < part.minutes <= share.minutes
     }
+  }
+
+  claim has_each_origin_once(result)
+  claim every origin: Size {
+    is_in_proportion(
+      owed_to(origin, result),
+      owed_to(origin, shares),
+      kept,
+      shares.sum(it => it.minutes),
+    )
   }
 
   whole = shares.sum(it => it.minutes)
@@ -20,7 +31,19 @@ pub fn shrink(shares: [Share], kept: Int) -> List<Share> {
     invariant 0 <= carry < whole
     invariant parts.sum(it => it.minutes) * whole + carry
       == kept * shares[..at].sum(it => it.minutes)
+    invariant every part in parts {
+      any share in shares[..at] {
+        share.origin == part.origin and 0 < part.minutes <= share.minutes
+      }
+    }
 
+    invariant has_each_origin_once(parts)
+    invariant every origin: Size {
+      is_in_proportion(owed_to(origin, parts), owed_to(origin, shares[..at]), kept, whole)
+    }
+
+    prove owed_to(share.origin, shares[..at]) == 0
+    prove owed_to(share.origin, parts) == 0
     due = kept * share.minutes + carry
     if due >= whole {
       parts.push(Share { origin: share.origin, minutes: due / whole })
@@ -30,4 +53,15 @@ pub fn shrink(shares: [Share], kept: Int) -> List<Share> {
   }
 
   parts
+}
+
+pub spec fn owed_to(origin: Int, shares: [Share]) -> Int {
+  shares.sum(share => if share.origin == origin { share.minutes } else { 0 })
+}
+
+pub spec fn has_each_origin_once(shares: [Share]) -> Bool { shares.all_distinct(it => it.origin) }
+
+// Whether `part` is less than a minute from `minutes * kept / whole`, taken exactly.
+pub spec fn is_in_proportion(part: Int, minutes: Int, kept: Int, whole: Int) -> Bool {
+  -whole < part * whole - minutes * kept < whole
 }

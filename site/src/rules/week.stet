@@ -1,7 +1,7 @@
 // Follows every plane and crew through the week, and traces each delay to where it started.
 import json { Json }
 import ./flight { Flight }
-import ./shares { Share, shrink }
+import ./shares { Share, has_each_origin_once, is_in_proportion, owed_to, shrink }
 import ./split { Inbound, Resource, Split, inbound, is_fair, landed_late, ready_at, split }
 
 pub type TurnMinutes = Int where 0 <= it <= 600, "Enter from 0 to 600 minutes."
@@ -21,6 +21,7 @@ pub type Leg {
 }
   claim is_fair(@split, @flight, @plane, @crew)
   claim @shares.sum(it => it.minutes) == @split.inherited
+  claim has_each_origin_once(@shares)
 
 // The position of the flight that this one inherited its delay from.
 pub fn Leg.parent(self) -> Size? { @split.source?.leg }
@@ -30,6 +31,7 @@ pub type Week { pub readonly legs: List<Leg>, pub readonly turns: Turns }
   claim every at in 0..@legs.size { is_connected(@legs[..at], @legs[at], @turns) }
   claim every at in 0..@legs.size { looks_back(@legs, at, @legs[at]) }
   claim every leg in @legs { is_handed_down(@legs, leg) }
+  claim every leg in @legs { blames_only_lost_minutes(@legs, leg) }
 
 // Of two flights that left together, the one that was due first comes first.
 spec fn left_in_order(first: Flight, second: Flight) -> Bool {
@@ -92,13 +94,42 @@ spec fn is_earlier(first: Flight, second: Flight) -> Bool {
     and first.actual.departure < first.actual.arrival <= second.actual.departure
 }
 
-// Each inherited minute started on the flight that it was inherited from, or came down through it.
 spec fn is_handed_down(legs: [Leg], leg: Leg) -> Bool {
   source = leg.split.source else return leg.shares.is_empty()
-  parent = legs.get(source.leg) else return false
-  every share in leg.shares {
-    share.origin == source.leg or any carried in parent.shares { carried.origin == share.origin }
+  legs.get(source.leg) is some(parent)
+    and are_parts_of(parent, source.leg, leg.shares, leg.split.inherited)
+}
+
+// Each inherited minute started on the parent or came down through it, and they're divided among
+// their origins as the parent's own lateness was.
+spec fn are_parts_of(parent: Leg, parent_at: Int, shares: [Share], inherited: Int) -> Bool {
+  opaque
+  have_come_down = every share in shares {
+    share.origin == parent_at or any carried in parent.shares { carried.origin == share.origin }
   }
+
+  whole = parent.split.inherited + original_delay(parent)
+  have_come_down and every origin: Size {
+    carried = if origin == parent_at {
+      original_delay(parent)
+    } else {
+      owed_to(origin, parent.shares)
+    }
+
+    is_in_proportion(owed_to(origin, shares), carried, inherited, whole)
+  }
+}
+
+// No flight is blamed for more of a later departure's delay than it lost itself.
+spec fn blames_only_lost_minutes(legs: [Leg], leg: Leg) -> Bool {
+  every share in leg.shares {
+    legs.get(share.origin) is some(origin) and 0 < share.minutes <= original_delay(origin)
+  }
+}
+
+spec fn original_delay(leg: Leg) -> Int {
+  left_late = leg.split.inherited + leg.split.new
+  max(left_late, landed_late(leg.flight)) - leg.split.inherited
 }
 
 pub fn Week.new(flights: [Flight], turns: Turns) -> Week {
@@ -113,6 +144,7 @@ pub fn Week.new(flights: [Flight], turns: Turns) -> Week {
     invariant every done in 0..at { looks_back(legs, done, legs[done]) }
     invariant every done in 0..at { is_connected(legs[..done], legs[done], turns) }
     invariant every done in legs { is_handed_down(legs, done) }
+    invariant every done in legs { blames_only_lost_minutes(legs, done) }
     invariant every name: Text {
       last_of_plane.get(name) == legs.find_last_where(it => it.flight.aircraft == name)
     }
@@ -139,9 +171,11 @@ fn connect(resource: Resource, legs: [Leg], last: Size?, flight: Flight, turn: S
 }
 
 fn next_leg(legs: [Leg], flight: Flight, plane: Inbound?, crew: Inbound?) -> Leg {
+  proved require every at in 0..legs.size { looks_back(legs, at, legs[at]) }
+
   parts = split(flight, plane, crew)
   shares = match parts.source {
-    some(source) => shrink(shares_on_arrival(legs[source.leg], source.leg), parts.inherited)
+    some(source) => hand_down(legs[source.leg], source.leg, parts.inherited)
     none => List<Share>()
   }
 
@@ -149,8 +183,21 @@ fn next_leg(legs: [Leg], flight: Flight, plane: Inbound?, crew: Inbound?) -> Leg
 }
 
 // A flight lands with the minutes that it inherited, and those that it lost itself.
-fn shares_on_arrival(leg: Leg, at: Size) -> List<Share> {
-  leg.shares + [Share { origin: at, minutes: leg.split.new + leg.flight.lost_en_route() }]
+fn hand_down(parent: Leg, at: Size, inherited: Int) -> List<Share> {
+  proved require every share in parent.shares { share.origin < at }
+  claim are_parts_of(parent, at, result, inherited)
+
+  own = Share { origin: at, minutes: parent.split.new + parent.flight.lost_en_route() }
+  on_arrival = parent.shares + [own]
+  prove own.minutes == original_delay(parent)
+  prove owed_to(at, parent.shares) == 0
+  prove on_arrival.sum(it => it.minutes) == parent.split.inherited + original_delay(parent)
+  prove every origin: Size {
+    owed_to(origin, on_arrival)
+      == if origin == at { original_delay(parent) } else { owed_to(origin, parent.shares) }
+  }
+
+  shrink(on_arrival, inherited)
 }
 
 // The brief's rule for a late plane and a late crew, in terms of nothing but the flights' times.
