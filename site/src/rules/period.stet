@@ -9,7 +9,12 @@ pub data Period { start: Minute, end: Minute } where start < end
 pub fn Period.length(self) -> Int { @end - @start }
 
 // A flight belongs to the period in which it was due to leave, however late it left.
-pub fn Period.has(self, flight: Flight) -> Bool { @start <= flight.planned.departure < @end }
+pub fn Period.has(self, flight: Flight) -> Bool {
+  // The ranking's claims call this, so they'd share a slip in it.
+  claim result == any minute in @start..@end { minute == flight.planned.departure }
+
+  @start <= flight.planned.departure < @end
+}
 
 // The shortest run of whole hours, or of whole days, that has both of these minutes.
 pub fn covering(one: Minute, other: Minute, unit: Int) -> Period {

@@ -1,6 +1,6 @@
 // Ranks the original delays by the minutes of departure delay that each one caused.
 import ./period { Period }
-import ./shares { Share, owed_to }
+import ./shares { Share, has_each_origin_once, owed_to }
 import ./week { Leg, Week }
 
 // There are two things to ask about a period. `started` takes the delays that began in it, and
@@ -17,6 +17,10 @@ pub fn rank(week: Week, period: Period, scope: Scope) -> List<Cause> {
   claim every cause in result { is_exact(cause, week.legs, period, scope) }
   claim every cause in result { scope == :felt or period.has(week.legs[cause.origin].flight) }
 
+  // No flight is listed twice, or for nothing.
+  claim result.all_distinct(cause => cause.origin)
+  claim every cause in result { caused(cause) > 0 }
+
   // No flight that caused any delay is left out.
   claim every at, leg in week.legs {
     if (scope == :felt or period.has(leg.flight))
@@ -25,8 +29,9 @@ pub fn rank(week: Week, period: Period, scope: Scope) -> List<Cause> {
     }
   }
 
-  // Every minute of delay that was felt in the period is put down to a cause, and only once.
-  claim if scope == :felt {
+  // Every minute of delay that was felt in the period is put down to a cause, and only once. If the
+  // period is the whole week, that holds of what started in it too.
+  claim if scope == :felt or week.legs.all(leg => period.has(leg.flight)) {
     result.sum(caused) == week.legs.sum(leg => delay_in(period, leg))
   }
 
@@ -39,7 +44,7 @@ pub fn rank(week: Week, period: Period, scope: Scope) -> List<Cause> {
 fn all_causes(week: Week, period: Period, scope: Scope) -> List<Cause> {
   claim result.size == week.legs.size and every at in 0..result.size { result[at].origin == at }
   claim every cause in result { is_exact(cause, week.legs, period, scope) }
-  claim if scope == :felt {
+  claim if scope == :felt or week.legs.all(leg => period.has(leg.flight)) {
     result.sum(caused) == week.legs.sum(leg => delay_in(period, leg))
   }
 
@@ -49,10 +54,11 @@ fn all_causes(week: Week, period: Period, scope: Scope) -> List<Cause> {
     invariant every i in 0..legs.size {
       causes[i].origin == i
         and causes[i].knock_on == traced_to(i, legs[..at], period, scope)
+        and causes[i].flights_hit == hit_by(i, legs[..at], period, scope)
         and causes[i].own == if i < at { new_in(period, legs[i]) } else { 0 }
     }
 
-    invariant if scope == :felt {
+    invariant if scope == :felt or legs.all(it => period.has(it.flight)) {
       causes.sum(caused) == legs[..at].sum(it => delay_in(period, it))
     }
 
@@ -65,9 +71,10 @@ fn all_causes(week: Week, period: Period, scope: Scope) -> List<Cause> {
 }
 
 fn charge(edit causes: List<Cause>, shares: [Share]) {
+  proved require has_each_origin_once(shares)
   claim causes.size == old causes.size
   claim causes.sum(caused) == (old causes).sum(caused) + shares.sum(it => it.minutes)
-  claim every i in 0..causes.size { has_grown((old causes)[i], causes[i], owed_to(i, shares)) }
+  claim every i in 0..causes.size { has_grown((old causes)[i], causes[i], i, shares) }
 
   for share in shares {
     edit cause = causes[share.origin]
@@ -80,6 +87,7 @@ spec fn is_exact(cause: Cause, legs: [Leg], period: Period, scope: Scope) -> Boo
   cause.origin < legs.size
     and cause.own == new_in(period, legs[cause.origin])
     and cause.knock_on == traced_to(cause.origin, legs, period, scope)
+    and cause.flights_hit == hit_by(cause.origin, legs, period, scope)
 }
 
 spec fn traced_to(origin: Int, legs: [Leg], period: Period, scope: Scope) -> Int {
@@ -88,6 +96,13 @@ spec fn traced_to(origin: Int, legs: [Leg], period: Period, scope: Scope) -> Int
   } else {
     0
   })
+}
+
+spec fn hit_by(origin: Int, legs: [Leg], period: Period, scope: Scope) -> Int {
+  legs.count(
+    leg => (scope == :started or period.has(leg.flight))
+      and leg.shares.any(it => it.origin == origin)
+  )
 }
 
 spec fn caused(cause: Cause) -> Int { cause.own + cause.knock_on }
@@ -101,8 +116,9 @@ spec fn delay_in(period: Period, leg: Leg) -> Int {
   if period.has(leg.flight) { delay } else { 0 }
 }
 
-spec fn has_grown(before: Cause, after: Cause, minutes: Int) -> Bool {
+spec fn has_grown(before: Cause, after: Cause, origin: Int, shares: [Share]) -> Bool {
   after.origin == before.origin
     and after.own == before.own
-    and after.knock_on == before.knock_on + minutes
+    and after.knock_on == before.knock_on + owed_to(origin, shares)
+    and after.flights_hit == before.flights_hit + Int(shares.any(it => it.origin == origin))
 }
