@@ -25,7 +25,7 @@ pub fn read_sheet(text: Str) -> Sheet {
         line: it.line,
         message: "This isn't valid CSV: {it.kind.message()}.",
       }
-      Unreadable(it) => Problem { line: 1, message: it.why }
+      Problem(it) => it
     }
 
     Sheet { problems: [problem] }
@@ -39,10 +39,20 @@ fn read_rows(text: Str) -> Sheet {
   var reader = csv.reader(repaired, separator)
   if not reader.next() { return Sheet {} }
 
-  columns = read_headings(reader.row)
+  columns = read_headings(reader.row) catch failure {
+    fail Problem { line: reader.line, message: failure.why }
+  }
+
   var rows = List<Row>(), problems = List<Problem>()
   while reader.next() {
     if reader.row.all(cell => cell.is_blank()) { continue }
+    if reader.row.any(cell => hides_rows(cell, separator)) {
+      fail Problem {
+        line: reader.line,
+        message: "A quote here runs on into other rows, and would hide them.",
+      }
+    }
+
     row = read_row(reader.line, cells_of(reader.row, columns)) catch failure {
       problems.push(Problem { line: reader.line, message: failure.why })
       continue
@@ -52,6 +62,17 @@ fn read_rows(text: Str) -> Sheet {
   }
 
   keep_those_that_fit(rows, problems)
+}
+
+// Two stray quotes, such as ditto marks, are valid CSV for one cell that holds all that's between
+// them. Unlike a note of several lines, that cell has a row's worth of cells, with times among
+// them.
+fn hides_rows(cell: Str, separator: csv.Separator) -> Bool {
+  if not cell.has('\n') and not cell.has('\r') { return false }
+  joined = cell.replace("\r", "\n").replace("\n", "{Char(separator)}")
+  parts = joined.split(separator).list()
+  parts.size >= Column.all.count(it => it.is_needed)
+    and parts.count(it => read_time(it.trim()) is not none) >= 2
 }
 
 fn read_headings(headings: [Text]) -> List<Column?> {

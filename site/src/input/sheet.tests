@@ -72,6 +72,28 @@ test "a sheet that can't be read at all says why" {
   expect problems_in("{headings}\n\"F1,A") == ["2: This isn't valid CSV: a quote isn't closed."]
 }
 
+test "headings that can't be used are reported on their own line" {
+  expect problems_in("\n\n{headings},tail") == ["3: More than one heading means “aircraft”."]
+}
+
+test "rows can't vanish between two ditto marks" {
+  times = "1970-01-01 08:00,09:00,08:00,09:00"
+  text = each(
+    "{headings},note\n{good_row},Fog\nF2,B,X,{times},\"\nF3,C,X,{times},\"",
+    "note,{headings}\nFog,{good_row}\n\",F2,B,X,{times}\n\",F3,C,X,{times}",
+    "{headings}\n{good_row}\nF2,B,\",{times}\nF3,C,Y,{times}\nF4,D,\",{times}",
+    "{headings}\n{good_row}\nF2,B,\",1970-01-01 08:00,09:00,,\nF3,C,\",{times}",
+  )
+  written = text.replace(",", each(",", "\t")).replace("\n", each("\n", "\r\n", "\r"))
+  expect problems_in(written) == ["3: A quote here runs on into other rows, and would hide them."]
+}
+
+test "a quoted note can have several lines, with commas and times in them" {
+  note = each("Fog, ice,\nwind, snow, hail, rain", "Slots:\n06:05, 06:10", "a,b,c,d,06:05,06:10")
+  sheet = read_sheet("{headings},note\n{good_row},\"{note}\"")
+  expect sheet.flights.map(it => it.note) == [note] and sheet.problems.is_empty()
+}
+
 test "no text makes the reader panic" (text: Text) {
   _ = read_sheet(text)
   _ = read_sheet("{headings}\n{good_row}{text}")
