@@ -11,15 +11,24 @@ const farthest_days = 31
 
 pub data Problem { line: Size, message: Text }
 
-// Each row under the headings becomes either a flight or a problem.
 pub data Sheet { flights: List<Flight> = [], problems: List<Problem> = [], is_utc: Bool = false }
+
+// The headings, and the rows under them that aren't blank.
+data Grid { columns: List<Column?> = [], rows: List<WrittenRow> = [] }
+data WrittenRow { line: Size, cells: List<Text> }
 
 data Row { line: Size, flight: Flight, has_offsets: Bool }
 type Cells = Map<Column, Text>
 type Unreadable { why: Text }
 
 pub fn read_sheet(text: Str) -> Sheet {
-  read_rows(text) catch failure {
+  claim if read_grid(text) returns grid {
+    accounts_for(grid, result)
+  } else {
+    result.flights.is_empty() and result.problems.size == 1
+  }
+
+  grid = read_grid(text) catch failure {
     problem = match failure {
       csv.ParseError(it) => Problem {
         line: it.line,
@@ -28,22 +37,51 @@ pub fn read_sheet(text: Str) -> Sheet {
       Problem(it) => it
     }
 
-    Sheet { problems: [problem] }
+    return Sheet { problems: [problem] }
   }
+
+  read_rows(grid)
 }
 
-fn read_rows(text: Str) -> Sheet {
+// Each row becomes either a flight or a problem, and nothing else does.
+spec fn accounts_for(grid: Grid, sheet: Sheet) -> Bool {
+  none_is_lost = every written in grid.rows {
+    is_listed(written.line, sheet.problems)
+      or (read_row(written, grid.columns) returns row and sheet.flights.has(row.flight))
+  }
+
+  none_is_invented = every flight in sheet.flights {
+    any written in grid.rows {
+      read_row(written, grid.columns) returns row and row.flight == flight
+    }
+  }
+
+  none_is_listed_twice = every line: Size {
+    sheet.problems.count(it => it.line == line) <= grid.rows.count(it => it.line == line)
+  }
+
+  sheet.flights.size + sheet.problems.size == grid.rows.size
+    and none_is_lost
+    and none_is_invented
+    and none_is_listed_twice
+}
+
+spec fn is_listed(line: Int, problems: [Problem]) -> Bool {
+  any problem in problems { problem.line == line }
+}
+
+fn read_grid(text: Str) -> Grid {
   separator = csv.guess_separator(text)
   repaired =
     csv.repair(text, separator, csv.Leniency { quotes: :allow_bare, trim_around_quotes: true })
   var reader = csv.reader(repaired, separator)
-  if not reader.next() { return Sheet {} }
+  if not reader.next() { return Grid {} }
 
   columns = read_headings(reader.row) catch failure {
     fail Problem { line: reader.line, message: failure.why }
   }
 
-  var rows = List<Row>(), problems = List<Problem>()
+  var rows = List<WrittenRow>()
   while reader.next() {
     if reader.row.all(cell => cell.is_blank()) { continue }
     if reader.row.any(cell => hides_rows(cell, separator)) {
@@ -53,8 +91,36 @@ fn read_rows(text: Str) -> Sheet {
       }
     }
 
-    row = read_row(reader.line, cells_of(reader.row, columns)) catch failure {
-      problems.push(Problem { line: reader.line, message: failure.why })
+    rows.push(WrittenRow { line: reader.line, cells: reader.row })
+  }
+
+  Grid { columns, rows }
+}
+
+fn read_rows(grid: Grid) -> Sheet {
+  claim accounts_for(grid, result)
+
+  var rows = List<Row>(), problems = List<Problem>()
+  for at, written in grid.rows {
+    invariant rows.size + problems.size == at
+    invariant every done in grid.rows[..at] {
+      is_listed(done.line, problems)
+        or (read_row(done, grid.columns) returns row and row.line == done.line and rows.has(row))
+    }
+
+    invariant every kept in rows {
+      any done in grid.rows {
+        read_row(done, grid.columns) returns row and row.flight == kept.flight
+      }
+    }
+
+    invariant every line: Size {
+      problems.count(it => it.line == line) + rows.count(it => it.line == line)
+        == grid.rows[..at].count(it => it.line == line)
+    }
+
+    row = read_row(written, grid.columns) catch failure {
+      problems.push(Problem { line: written.line, message: failure.why })
       continue
     }
 
@@ -103,7 +169,10 @@ fn cells_of(texts: [Text], columns: [Column?]) -> Cells {
   cells
 }
 
-fn read_row(line: Size, cells: Cells) -> Row {
+fn read_row(written: WrittenRow, columns: [Column?]) -> Row {
+  claim if succeeds { result.line == written.line }
+
+  cells = cells_of(written.cells, columns)
   (due_out, due_in) = (time_in(cells, :planned_departure), time_in(cells, :planned_arrival))
   if not cells.has(:actual_departure) and not cells.has(:actual_arrival) {
     fail Unreadable { why: "It has no actual times, so it's taken as canceled." }
@@ -133,7 +202,7 @@ fn read_row(line: Size, cells: Cells) -> Row {
     note: cells.get(:note) else "",
   }
 
-  Row { line, flight, has_offsets: due_out.has_offset }
+  Row { line: written.line, flight, has_offsets: due_out.has_offset }
 }
 
 fn needed(cells: Cells, column: Column) -> Text {
@@ -158,12 +227,50 @@ fn times(kind: Str, departure: Minute, written_arrival: WrittenTime) -> Times {
 
 // Some rows read well by themselves, and only look wrong beside the others.
 fn keep_those_that_fit(rows: [Row], take problems: List<Problem>) -> Sheet {
+  claim result.flights.size + result.problems.size == rows.size + old problems.size
+  claim every row in rows {
+    is_listed(row.line, result.problems) or result.flights.has(row.flight)
+  }
+
+  claim every flight in result.flights {
+    any row in rows { row.flight == flight }
+  }
+
+  claim every problem in old problems { is_listed(problem.line, result.problems) }
+  claim every line: Size {
+    result.problems.count(it => it.line == line)
+      <= (old problems).count(it => it.line == line) + rows.count(it => it.line == line)
+  }
+
+  // A flight that's pasted twice is counted once.
+  claim result.flights.all_distinct(it => (it.number, it.aircraft, it.planned.departure))
+
   in_order = rows.sorted_by(row => row.flight.planned.departure)
   middle = in_order.get(rows.size / 2)?.flight.planned.departure else 0
   is_utc = rows.count(row => row.has_offsets) * 2 > rows.size
 
   var flights = List<Flight>(), seen = Set<(Text, Text, Minute)>()
-  for row in rows {
+  for at, row in rows {
+    invariant flights.size + problems.size == at + old problems.size
+    invariant every done in rows[..at] {
+      is_listed(done.line, problems) or flights.has(done.flight)
+    }
+
+    invariant every kept in flights {
+      any done in rows { done.flight == kept }
+    }
+
+    invariant every problem in old problems { is_listed(problem.line, problems) }
+    invariant every kept in flights {
+      seen.has((kept.number, kept.aircraft, kept.planned.departure))
+    }
+
+    invariant flights.all_distinct(it => (it.number, it.aircraft, it.planned.departure))
+    invariant every line: Size {
+      problems.count(it => it.line == line)
+        <= (old problems).count(it => it.line == line) + rows[..at].count(it => it.line == line)
+    }
+
     flight = row.flight
     identity = (flight.number, flight.aircraft, flight.planned.departure)
     message = if row.has_offsets != is_utc {
