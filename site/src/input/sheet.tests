@@ -105,3 +105,73 @@ test "a flight that would run off the end of the calendar is refused" {
   expect problems_in("{headings}\nF1,A,X,0000-01-01 00:00,01:00,23:55,01:00")
     == ["2: Its year is out of range."]
 }
+
+test "a row is a repeat only if its number, aircraft and planned departure all are" {
+  rows = [
+    good_row,
+    "F2,A,X,1970-01-01 06:00,07:00,06:10,07:05",
+    "F1,B,X,1970-01-01 06:00,07:00,06:10,07:05",
+    "F1,A,X,1970-01-01 06:01,07:00,06:10,07:05",
+    "F1,a,Y,1970-01-01 06:00,07:30,06:20,07:45",
+  ]
+  expect problems_in("{headings}\n{rows.join("\n")}") == ["6: It repeats an earlier row's flight."]
+}
+
+test "a flight may be 31 days from the middle, on either side, and not a minute more" {
+  (times, is_kept) = each(
+    ("1969-12-01 06:00,07:00,06:00,07:00", true),
+    ("1969-12-01 05:59,07:00,06:00,07:00", false),
+    ("1969-12-01 06:00,07:00,05:59,07:00", false),
+    ("1970-02-01 05:00,06:00,05:00,06:00", true),
+    ("1970-02-01 05:00,06:01,05:00,06:00", false),
+  )
+  sheet = read_sheet("{headings}\nF0,A,X,{times}\n{good_row}\n{good_row.replace("F1", "F2")}")
+  expect sheet.flights.map(it => it.number).join(" ") == if is_kept { "F0 F1 F2" } else { "F1 F2" }
+}
+
+type Fate = kept | left_out | skipped
+
+// The kinds of line that a sheet may have. A # stands for the flight's number.
+table Kind      | fate: Fate | written: Str {
+  plain         | :kept      | "#,A,X,1970-01-02 08:00,09:00,08:10,09:10,Fog"
+  short         | :kept      | "#,A,,1970-01-02 08:00,0900,0810,0910"
+  quoted        | :kept      | `"#", "A" ,X,1970-01-02 08:00,09:00,08:10,09:10,5" of snow,,`
+  two_lines     | :kept      | "#,A,X,1970-01-02 08:00,09:00,08:10,09:10,\"Fog,\nthen ice\""
+  canceled      | :left_out  | "#,A,X,1970-01-02 08:00,09:00,,,"
+  misspelled    | :left_out  | "#,A,X,1970-01-02 08:00,09:00,soon,09:10,"
+  too_long      | :left_out  | "#,A,X,1970-01-02 08:00,09:00,08:10,09:10,Fog,ice"
+  far_away      | :left_out  | "#,A,X,1971-01-02 08:00,09:00,08:10,09:10,"
+  other_clock   | :left_out  | "#,A,X,1970-01-02 08:00Z,09:00Z,08:10Z,09:10Z,"
+  only_a_note   | :left_out  | ",,,,,,,#"
+  only_a_number | :left_out  | "#"
+  empty         | :skipped   | ""
+  empty_cells   | :skipped   | ", ,,"
+}
+
+test "each pasted row is in the week, or is listed by the line that it starts on" (
+  drawn: List<(Kind, u8)>,
+  has_tabs: Bool,
+  has_returns: Bool,
+) {
+  // Most of the rows are plain, since it's the majority that sets the sheet's clock and its middle.
+  rows = drawn.map(((kind, number)) => (kind, "F{number % 8}"))
+    + List.filled_by(drawn.size + 1, at => (Kind.plain, "P{at}"))
+
+  var text = "{headings},note", kept = List<Text>(), listed = List<Int>()
+  for (kind, number) in rows {
+    text += "\n"
+    if kind.fate == :kept and not kept.has(number) {
+      kept.push(number)
+    } else if kind.fate != :skipped {
+      listed.push(text.bytes.count(it => it == '\n') + 1)
+    }
+
+    text += kind.written.replace("#", number)
+  }
+
+  if has_tabs { text = text.replace(",", "\t") }
+  if has_returns { text = text.replace("\n", "\r\n") }
+  sheet = read_sheet(text)
+  expect sheet.flights.map(it => it.number) == kept
+  expect sheet.problems.map(it => Int(it.line)) == listed
+}
