@@ -1,0 +1,36 @@
+import ./rules/examples { Drawn, hop }
+import ./rules/week { Turns }
+
+// The doubts follow each plane and crew for themselves, so they could part ways with the week.
+test "just the connections that the week didn't make are pointed out" (drawn: List<Drawn>) {
+  week = Week(drawn.map(it => it.flight()), Turns {})
+  var expected = List<Text>()
+  for at, leg in week.legs {
+    (flight, before) = (leg.flight, week.legs[..at])
+    if leg.plane is none and before.any(it => it.flight.aircraft == flight.aircraft) {
+      expected.push("{words.name(flight)}: plane {flight.aircraft} ")
+    }
+
+    if leg.crew is none and flight.crew != "" and before.any(it => it.flight.crew == flight.crew) {
+      expected.push("{words.name(flight)}: crew {flight.crew} ")
+    }
+  }
+
+  doubts = doubts_about(week)
+  expect doubts.size == expected.size
+  for at, said in doubts {
+    expect said.starts_with(expected[at]) and said.ends_with("so it passes on no delay.")
+  }
+}
+
+test "a plane may leave in the minute that it landed, but not before" {
+  (late, count) = each((0, 0), (1, 1))
+  week = Week([hop("A", "", 0, late: late), hop("A", "", 60)], Turns {})
+  expect doubts_about(week).size == count
+}
+
+test "a jump between airports is only doubted if both are known" {
+  (to, from, count) = each(("EDI", "AMS", 1), ("EDI", "EDI", 0), ("", "AMS", 0), ("EDI", "", 0))
+  week = Week([Flight { ..hop("A", "", 0), to }, Flight { ..hop("A", "", 90), from }], Turns {})
+  expect doubts_about(week).size == count
+}
