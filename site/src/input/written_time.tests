@@ -30,6 +30,11 @@ test "a time with no date rolls over midnight in either direction" {
   expect read_time("2400")?.following(1400) == 1440
 }
 
+test "a time with no date is from 3 hours before the one it follows, to under 21 after" {
+  expect read_time("07:00")?.following(10 * 60) == 7 * 60
+  expect read_time("06:59")?.following(10 * 60) == 31 * 60 - 1
+}
+
 test "no text makes the reader panic" (text: Text) {
   _ = read_time(text)
   _ = read_time("2027-01-05 {text}")

@@ -20,6 +20,11 @@ test "the week's original delays are ranked by all that they caused" {
     == ["Fog · hit 3 flights", "Late bags · lost 15 en route · hit 1 flight"]
 }
 
+test "each cause's bar shows its total, in whole percents of the largest" {
+  bars = open_example().bounding_boxes(css(".ranking .share"))
+  expect bars.map(bar => (bar.width / bars[0].width * 100.0).round()) == [100.0, 14.0, 4.0, 2.0]
+}
+
 test "brushing ranks what started in a period, or what was felt in it" {
   tab = open_example()
   brush_hours(tab, 7.2, 7.8)

@@ -34,6 +34,16 @@ test "the dialog says what it will leave out, and closing it keeps the draft and
   expect tab.value(paste_field) == draft
 }
 
+test "the dialog counts the rows that it has no room to list, and the page lists them all" {
+  tab = open_tab("/")
+  trace_rows(tab, [one_flight] + List.filled(53, "oops"[..]))
+  tab.click("53 things to check in your flights")
+  expect tab.count(css(".caveats li")) == 53
+  tab.click("Paste flights")
+  expect tab.texts(css(".problems li"))[49..]
+    == ["Line 52. It has no planned departure. oops", "And 3 more."]
+}
+
 test "a file can be dropped in, unless it isn't text" {
   tab = open_tab("/")
   tab.add_file("week.xlsx", "application/zip", [0x50, 0xff, 0xfe])

@@ -51,6 +51,23 @@ test "inherited minutes are listed by where they started, which can be visited" 
   expect tab.is_visible("Click a flight to see where its delay came from, and where it went.")
 }
 
+test "a late crew on a punctual plane passes on all the delay, with the larger origin first" {
+  tab = open_tab("/")
+  trace_rows(tab, [
+    "Z1,N1,X,2027-03-01 08:00,09:00,08:10,09:10",
+    "Z2,N1,X,2027-03-01 09:30,10:30,10:10,11:10",
+    "Z3,N2,Y,2027-03-01 09:00,10:00,09:00,10:00",
+    "Z4,N2,X,2027-03-01 10:55,11:55,11:35,12:35",
+  ])
+  tab.click("Z4, Mon 1 10:55")
+  expect tab.texts(css(".verdict")) == ["Left 40 min late, all inherited from its crew."]
+  expect tab.texts(css(".inbounds li")) == [
+    "N2 came off Z3 on time, ready at 10:30.",
+    "X came off Z2, 40 min late, ready at 11:35. Credited",
+  ]
+  expect tab.texts(css(".origins li")) == ["30 min Z2, Mon 1 09:30", "10 min Z1, Mon 1 08:00"]
+}
+
 test "the tree has each flight under the one that delayed it" {
   tab = open_example()
   levels = [1, 2, 3].map(level => tab.texts(css(".family [aria-level='{level}']")).join(", "))
