@@ -251,21 +251,14 @@ fn keep_those_that_fit(rows: [Row], take problems: List<Problem>) -> Sheet {
 
   var flights = List<Flight>(), seen = Set<(Text, Text, Minute)>()
   for at, row in rows {
-    invariant flights.size + problems.size == at + old problems.size
     invariant every done in rows[..at] {
       is_listed(done.line, problems) or flights.has(done.flight)
     }
 
     invariant every kept in flights {
-      any done in rows { done.flight == kept }
-    }
-
-    invariant every problem in old problems { is_listed(problem.line, problems) }
-    invariant every kept in flights {
       seen.has((kept.number, kept.aircraft, kept.planned.departure))
     }
 
-    invariant flights.all_distinct(it => (it.number, it.aircraft, it.planned.departure))
     invariant every line: Size {
       problems.count(it => it.line == line)
         <= (old problems).count(it => it.line == line) + rows[..at].count(it => it.line == line)

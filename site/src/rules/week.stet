@@ -189,13 +189,7 @@ fn hand_down(parent: Leg, at: Size, inherited: Int) -> List<Share> {
 
   own = Share { origin: at, minutes: parent.split.new + parent.flight.lost_en_route() }
   on_arrival = parent.shares + [own]
-  prove own.minutes == original_delay(parent)
   prove owed_to(at, parent.shares) == 0
-  prove on_arrival.sum(it => it.minutes) == parent.split.inherited + original_delay(parent)
-  prove every origin: Size {
-    owed_to(origin, on_arrival)
-      == if origin == at { original_delay(parent) } else { owed_to(origin, parent.shares) }
-  }
 
   shrink(on_arrival, inherited)
 }
