@@ -28,6 +28,8 @@ pub fn read_sheet(text: Str) -> Sheet {
     result.flights.is_empty() and result.problems.size == 1
   }
 
+  claim has_no_repeats(result.flights)
+
   grid = read_grid(text) catch failure {
     problem = match failure {
       csv.ParseError(it) => Problem {
@@ -64,6 +66,10 @@ spec fn accounts_for(grid: Grid, sheet: Sheet) -> Bool {
     and none_is_lost
     and none_is_invented
     and none_is_listed_twice
+}
+
+spec fn has_no_repeats(flights: [Flight]) -> Bool {
+  flights.all_distinct(it => (it.number, it.aircraft, it.planned.departure))
 }
 
 spec fn is_listed(line: Int, problems: [Problem]) -> Bool {
@@ -242,8 +248,7 @@ fn keep_those_that_fit(rows: [Row], take problems: List<Problem>) -> Sheet {
       <= (old problems).count(it => it.line == line) + rows.count(it => it.line == line)
   }
 
-  // A flight that's pasted twice is counted once.
-  claim result.flights.all_distinct(it => (it.number, it.aircraft, it.planned.departure))
+  claim has_no_repeats(result.flights)
 
   in_order = rows.sorted_by(row => row.flight.planned.departure)
   middle = in_order.get(rows.size / 2)?.flight.planned.departure else 0
