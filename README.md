@@ -16,32 +16,38 @@ A week of flights in aircraft lanes, with each late departure traced back throug
 
 ## The rules
 
-These are proved for any flights, whenever the calculation returns:
+These are proved for any flights and turn times, whenever the calculation returns:
 
 - Inherited and new minutes add up exactly to each departure's delay.
 - When both the plane and the crew arrive late, the inherited minutes are counted once, and credited to whichever was ready last. A tie goes to the plane.
 - No flight inherits delay from a later one. The flight that it inherits from, and each one that its minutes started on, was planned to leave before it and had landed by the time it left.
+- A flight's plane, and its crew if it has one, is connected to the last flight that it left on, just when that one is earlier in this sense. Its lateness is that flight's, and it's ready after its own turn time, or the planned turn if that's shorter.
 - A flight inherits its wait for the credited plane or crew, but never more than its own delay, or than that one arrived late. The rest of the worse late arrival counts as absorbed.
-- The ranking is in order of total minutes, and leaves out no delay that started in the period and cost a minute, or none that was felt in it, whichever is asked for. Each total is the flight's own new minutes plus those traced to it. The totals that were felt in a period add up to that period's delay.
-- The flights that are picked to be lit are just the chosen one, its ancestors and its descendants.
-- Every flight that was read is in the week once.
+- Inherited minutes are traced only to the flight's ancestors, and the shares add up to them. Each origin has one share, which is no more than it lost itself, and less than a minute from its exact proportion of the previous flight's lateness.
+- The flights that are picked to be lit are just the chosen one, its ancestors and its descendants. They include each flight that its minutes are traced to, and each whose minutes are traced to it.
+- The ranking lists, once each and in order of total minutes, just the delays that started in the period and cost a minute, or just those that were felt in it. Each has its own new minutes, those traced to it, and the number of flights that those fell on. The totals that were felt in a period add up to that period's delay, as do the whole week's either way.
+- A period's summary, and each hour's totals, add up just the flights that were due to leave then.
+- Every flight that was read is in the week once, and in its own aircraft's lane once.
+- Once a sheet has been cut into rows, each row either becomes a flight or is listed once as left out. No flight is made up or kept twice. A sheet that can't be cut into rows gives no flights, and one reason.
 
-These are only tested:
+The proofs begin with a sheet's rows, and end with the values that the views are given. These are only tested:
 
-- Finding each plane's and crew's previous flight, and from that when it was ready.
-- Which original delays the inherited minutes are traced to, and in what proportions.
-- Which flights are in a period, the period's summary, the hourly chart, and the count of flights that a delay hit.
-- Reading and writing sheets, the invented weeks, and all that the page draws. Page tests compare its figures, bars and lines with a morning that was worked out by hand, and try a week of 10,000 flights. Pinching and the wheel have no test.
+- Cutting the text into rows, with their line numbers, and choosing which rows to leave out. Generated sheets check both, row by row.
+- Reading headings, cells and times, the download, and the invented weeks.
+- Pointing out connections that look wrong. Generated weeks check that each one that wasn't made is pointed out.
+- Handing the open flights, turn times, period and chosen flight to the calculation, and all that the page draws. Page tests compare its figures, bars and lines with mornings that were worked out by hand, and try a week of 10,000 flights. Pinching and the wheel have no test.
+- That the calculation returns. It checks as it runs that no number overflows, that each position is in the week, and that no flight passes on more minutes than it landed with. It would stop if one of those failed.
 
 ## What the brief left open
 
-- **Ready** is 30 minutes after arrival for a plane and 25 for a crew, which **Turn times** changes. If the timetable planned a shorter turn, that's used, so an arrival that's on time is never blamed.
-- An **original delay** is a flight's new minutes, and any that it lost en route. The minutes that it **caused** are departure minutes: its own, and its share of later flights'. When only part of a delay is passed on, each share shrinks in proportion, to whole minutes.
+- **Ready** is 30 minutes after arrival for a plane and 25 for a crew, which **Turn times** changes. If the timetable planned a shorter turn, that's used, so an arrival that's on time is never blamed. A plane or crew that was due in after the flight was due out is ready when it lands, and any wait beyond its own lateness is new.
+- An **original delay** is a flight's new minutes, and any that it lost en route. The minutes that it **caused** are departure minutes: its own, and its share of later flights'. When only part of a delay is passed on, each share shrinks in proportion, to whole minutes. A flight that only passed a delay on is lit, but isn't ranked.
 - Leaving early counts as no delay. A night on the ground absorbs delay as any other ground time does.
 - A period is whole hours, and a flight belongs to the hour in which it was due to leave.
 - A flight has one crew, or none. Two flights of a plane or crew that overlap, or were flown out of their planned order, pass on nothing, and the page points them out.
 - Dates are written as 2027-01-05, since 05/01/2027 could be either of two days. Times are all on one clock, or all have offsets and are shown in UTC. A time with no date is from 3 hours before to under 21 hours after the one it follows.
-- A row is left out, and listed, if it's canceled, repeated, unreadable or over 31 days from the middle of the rest.
+- A row is left out, and listed, if it's canceled, repeated, unreadable or over 31 days from the middle of the rest. Blank rows are skipped.
+- A whole sheet is refused, with the line and the reason, if its headings won't do or it isn't valid CSV. So is one in which stray quotes, such as two ditto marks, make one cell of several rows. The sign of that is a cell of several lines that would split into six or more, with two times among them. Any other is taken as written.
 
 ## The code
 
