@@ -33,6 +33,11 @@ test "a plane that was due in after its next flight was due out is blamed for ju
   expect last_split([crew, plane, hop("A", "x", 85, late: 60)]) == (5, 0, 55, 45)
 }
 
+test "a late crew that had no slack has nothing absorbed, even if the plane is credited" {
+  (crew, plane) = (hop("B", "x", 0, late: 50), hop("A", "y", 80, late: each(0, 5)))
+  expect Week([crew, plane, hop("A", "x", 85, late: 60)], Turns {}).legs[2].split.absorbed == 0
+}
+
 fn inherits_nothing(flights: [Flight]) -> Bool {
   Week(flights, Turns {}).legs.all(leg => leg.split.inherited == 0)
 }
