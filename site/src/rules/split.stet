@@ -113,3 +113,13 @@ pub proof fn nobody_is_blamed_unfairly(flight: Flight, plane: Inbound?, crew: In
       and flight.planned.departure + parts.inherited <= blamed.ready
   }
 }
+
+// Minutes are only called absorbed if a plane or a crew landed at least that much later than it
+// kept the flight waiting.
+pub proof fn no_wait_is_called_absorbed(flight: Flight, plane: Inbound?, crew: Inbound?) {
+  spec absorbed = split(flight, plane, crew).absorbed
+  claim absorbed == 0 or any arrival in [plane, crew] {
+    arrival is some(it)
+      and min(it.ready, flight.actual.departure) - flight.planned.departure + absorbed <= it.late
+  }
+}
