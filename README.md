@@ -22,7 +22,8 @@ These are proved for any flights and turn times, whenever the calculation return
 - When both the plane and the crew arrive late, the inherited minutes are counted once, and credited to whichever was ready last. A tie goes to the plane.
 - No flight inherits delay from a later one. The flight that it inherits from, and each one that its minutes started on, was planned to leave before it and had landed by the time it left.
 - A flight's plane, and its crew if it has one, is connected to the last flight that it left on, just when that one is earlier in this sense. Its lateness is that flight's, and it's ready after its own turn time, or the planned turn if that's shorter.
-- A flight inherits its wait for the credited plane or crew, but never more than its own delay, or than that one arrived late. The rest of the worse late arrival counts as absorbed.
+- A flight inherits its wait for the credited plane or crew, but never more than its own delay, or than that one arrived late.
+- The absorbed minutes are the worse late arrival, less the most that either one's lateness held the flight up. Minutes are only called absorbed if a plane or crew landed that much later than it kept the flight waiting.
 - Inherited minutes are traced only to the flight's ancestors, and the shares add up to them. Each origin has one share, which is no more than it lost itself, and less than a minute from its exact proportion of the previous flight's lateness.
 - The flights that are picked to be lit are just the chosen one, its ancestors and its descendants. They include each flight that its minutes are traced to, and each whose minutes are traced to it.
 - The ranking lists, once each and in order of total minutes, just the delays that started in the period and cost a minute, or just those that were felt in it. Each has its own new minutes, those traced to it, and the number of flights that those fell on. The totals that were felt in a period add up to that period's delay, as do the whole week's either way.

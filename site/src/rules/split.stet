@@ -58,16 +58,22 @@ pub fn split(flight: Flight, plane: Inbound?, crew: Inbound?) -> Split {
   delay = flight.delay()
   last = ready_last(plane, crew)
     else return Split { inherited: 0, new: delay, absorbed: 0, source: none }
-  wait = max(0, last.ready - flight.planned.departure)
-  inherited = min(wait, min(delay, last.late))
+  inherited = passed_on(last, flight)
   worst_arrival = max(plane?.late else 0, crew?.late else 0)
 
   Split {
     inherited,
     new: delay - inherited,
-    absorbed: worst_arrival - inherited,
+    absorbed: worst_arrival - max(passed_on(plane, flight), passed_on(crew, flight)),
     source: if inherited > 0 { last } else { none },
   }
+}
+
+// How much of an arrival's lateness outlasted the ground time, and held the flight up.
+fn passed_on(arrival: Inbound?, flight: Flight) -> Int {
+  came = arrival else return 0
+  wait = max(0, came.ready - flight.planned.departure)
+  min(wait, min(flight.delay(), came.late))
 }
 
 // Of those that arrived late, returns the one that was ready last. A tie goes to the plane.
@@ -85,23 +91,26 @@ fn if_late(arrival: Inbound?) -> Inbound? {
 pub spec fn is_fair(parts: Split, flight: Flight, plane: Inbound?, crew: Inbound?) -> Bool {
   delay = max(0, flight.actual.departure - flight.planned.departure)
   adds_up = parts.inherited + parts.new == delay
-  rest_is_absorbed = parts.inherited + parts.absorbed == max(plane?.late else 0, crew?.late else 0)
+  felt = max(held_up_by(plane, flight), held_up_by(crew, flight))
+  rest_is_absorbed = felt + parts.absorbed == max(plane?.late else 0, crew?.late else 0)
   credited = if plane is some(p) and p.late > 0 {
     if crew is some(c) and c.late > 0 and c.ready > p.ready { crew } else { plane }
   } else {
     crew
   }
 
-  is_counted_once = match credited {
-    some(it) =>
-      parts.inherited == max(0, min(it.ready - flight.planned.departure, min(delay, it.late)))
-    none => parts.inherited == 0
-  }
+  is_counted_once = parts.inherited == held_up_by(credited, flight)
 
   adds_up
     and rest_is_absorbed
     and is_counted_once
     and (parts.source is none or parts.source == credited)
+}
+
+spec fn held_up_by(arrival: Inbound?, flight: Flight) -> Int {
+  came = arrival else return 0
+  waited_until = min(came.ready, flight.actual.departure)
+  max(0, min(waited_until - flight.planned.departure, came.late))
 }
 
 // Nobody is blamed for more minutes than they arrived late, or for any after they were ready.

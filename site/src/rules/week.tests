@@ -30,7 +30,7 @@ test "a plane and a crew that land together each take their own turn" {
 
 test "a plane that was due in after its next flight was due out is blamed for just its lateness" {
   (crew, plane) = (hop("B", "x", 0, late: 50), hop("A", "y", 80, late: 5))
-  expect last_split([crew, plane, hop("A", "x", 85, late: 60)]) == (5, 0, 55, 45)
+  expect last_split([crew, plane, hop("A", "x", 85, late: 60)]) == (5, 0, 55, 0)
 }
 
 test "a late crew that had no slack has nothing absorbed, even if the plane is credited" {

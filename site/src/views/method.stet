@@ -61,7 +61,7 @@ view Definitions() {
     <dd>"The rest of the departure's delay."</dd>
     <dt>"Absorbed"</dt>
     <dd>
-      "How late the plane or the crew arrived, whichever was worse, less what was inherited. It's the delay that the ground time saved."
+      "How late the plane or the crew arrived, whichever was worse, less the lateness that held the flight up. It's the delay that the ground time saved."
     </dd>
     <dt>"Original delay"</dt>
     <dd>
