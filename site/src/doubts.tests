@@ -34,3 +34,10 @@ test "a jump between airports is only doubted if both are known" {
   week = Week([Flight { ..hop("A", "", 0), to }, Flight { ..hop("A", "", 90), from }], Turns {})
   expect doubts_about(week).size == count
 }
+
+test "a flight that was swapped onto a plane that wasn't due in yet is pointed out" {
+  (crew, plane) = (hop("B", "x", 0, late: 50), hop("A", "y", 80, late: 5))
+  expect doubts_about(Week([crew, plane, hop("A", "x", 85, late: 60)], Turns {})) == [
+    "A85, Thu 1 01:25: plane A wasn't due in on A80 until after that, so waiting for it may count as new.",
+  ]
+}
