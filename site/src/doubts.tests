@@ -41,3 +41,15 @@ test "a flight that was swapped onto a plane that wasn't due in yet is pointed o
     "A85, Thu 1 01:25: plane A wasn't due in on A80 until after that, so waiting for it may count as new.",
   ]
 }
+
+test "no wait for a plane or a crew is called new unless it's pointed out" (drawn: List<Drawn>) {
+  week = Week(drawn.map(it => it.flight()), Turns {})
+  doubts = doubts_about(week)
+  for leg in week.legs {
+    (due, left) = (leg.flight.planned.departure, leg.flight.actual.departure)
+    ready = max(leg.plane?.ready else due, leg.crew?.ready else due)
+    if min(ready, left) - due > leg.split.inherited {
+      expect doubts.any(it => it.starts_with("{words.name(leg.flight)}: "))
+    }
+  }
+}
