@@ -29,6 +29,8 @@ fn doubt(previous: Flight, next: Flight) -> Text? {
     "came off {previous.number}, which wasn't planned to go first, so it passes on no delay."
   } else if previous.to != next.from and not previous.to.is_empty() and not next.from.is_empty() {
     "last landed at {previous.to}, and not {next.from}. A flight may be missing."
+  } else if previous.planned.arrival > next.planned.departure {
+    "wasn't due in on {previous.number} until after that, so waiting for it may count as new."
   } else {
     none
   }

@@ -2,24 +2,32 @@ import ./rules/examples { Drawn, hop }
 import ./rules/week { Turns }
 
 // The doubts follow each plane and crew for themselves, so they could part ways with the week.
-test "just the connections that the week didn't make are pointed out" (drawn: List<Drawn>) {
+test "just the connections that weren't made, or can't have been planned, are pointed out" (
+  drawn: List<Drawn>,
+) {
   week = Week(drawn.map(it => it.flight()), Turns {})
-  var expected = List<Text>()
+  var expected = List<(Text, Text)>()
   for at, leg in week.legs {
     (flight, before) = (leg.flight, week.legs[..at])
-    if leg.plane is none and before.any(it => it.flight.aircraft == flight.aircraft) {
-      expected.push("{words.name(flight)}: plane {flight.aircraft} ")
-    }
-
-    if leg.crew is none and flight.crew != "" and before.any(it => it.flight.crew == flight.crew) {
-      expected.push("{words.name(flight)}: crew {flight.crew} ")
+    plane_has_flown = before.any(it => it.flight.aircraft == flight.aircraft)
+    crew_has_flown = flight.crew != "" and before.any(it => it.flight.crew == flight.crew)
+    for (name, inbound, has_flown) in [
+      ("plane {flight.aircraft}", leg.plane, plane_has_flown),
+      ("crew {flight.crew}", leg.crew, crew_has_flown),
+    ] {
+      start = "{words.name(flight)}: {name} "
+      if inbound is none and has_flown { expected.push((start, "so it passes on no delay.")) }
+      if inbound is some(came)
+          and before[came.leg].flight.planned.arrival > flight.planned.departure {
+        expected.push((start, "so waiting for it may count as new."))
+      }
     }
   }
 
   doubts = doubts_about(week)
   expect doubts.size == expected.size
-  for at, said in doubts {
-    expect said.starts_with(expected[at]) and said.ends_with("so it passes on no delay.")
+  for at, (start, end) in expected {
+    expect doubts[at].starts_with(start) and doubts[at].ends_with(end)
   }
 }
 
