@@ -175,3 +175,12 @@ test "each pasted row is in the week, or is listed by the line that it starts on
   expect sheet.flights.map(it => it.number) == kept
   expect sheet.problems.map(it => Int(it.line)) == listed
 }
+
+test "a no-break space or an accented capital doesn't make another plane or crew" {
+  sheet = read_sheet("""
+    {headings}
+    F1,G-ABC,Müller,1970-01-01 06:00,07:00,06:50,07:50
+    F2,G-ABC\u{a0},MÜLLER,1970-01-01 07:30,08:30,08:20,09:20
+    """)
+  expect sheet.flights.map(it => "{it.aircraft}/{it.crew}") == ["G-ABC/MÜLLER", "G-ABC/MÜLLER"]
+}
