@@ -184,3 +184,35 @@ test "a no-break space or an accented capital doesn't make another plane or crew
     """)
   expect sheet.flights.map(it => "{it.aircraft}/{it.crew}") == ["G-ABC/MÜLLER", "G-ABC/MÜLLER"]
 }
+
+// Ways to write a name that a reader wouldn't take for another.
+table Respelling | usual: Str | written: Str {
+  small_letter   | "Z"        | "z"
+  small_accent   | "Ë"        | "ë"
+  split_accent   | "Ë"        | "E\u{308}"
+  two_spaces     | "7"        | " 7"
+  no_break_space | " "        | "\u{a0}"
+  space_before   | "Z"        | "\u{2009}Z"
+  space_after    | "7"        | "7\u{a0}"
+  zero_width     | "7"        | "7\u{200b}"
+  direction_mark | "O"        | "\u{200e}O"
+}
+
+test "a name is the same however it's spelled, in each column that has one" (
+  respellings: List<Respelling>,
+) {
+  var name = "ZOË 7"
+  for it in respellings { name = name.replace(it.usual, it.written) }
+
+  row = "{name},{name},{name},1970-01-01 06:00,07:00,06:10,07:05,{name},{name}"
+  flight = read_sheet("{headings},from,to\n{row}").flights[0]
+  for read in [flight.number, flight.aircraft, flight.crew, flight.from, flight.to] {
+    expect read == "ZOË 7"
+  }
+}
+
+test "no kind of space around a cell changes it" {
+  space = each(" ", "\u{a0}", "\u{202f}", "\u{3000}")
+  text = "{headings},note\n{good_row},Fog"
+  expect read_sheet(text.replace(",", "{space},{space}")) == read_sheet(text)
+}
