@@ -1,9 +1,11 @@
 // Reads flights from CSV, or from cells that were copied out of a spreadsheet.
 import csv
 import time
+import unicode
 import ../rules/flight { Flight, Minute, Times }
 import ../rules/period { day }
 import ./columns { Column, column_headed }
+import ./names { standard_spelling }
 import ./written_time { WrittenTime, read_time }
 
 // A time this far from the rest is surely a slip, and would stretch the timeline out of all use.
@@ -144,7 +146,7 @@ fn hides_rows(cell: Str, separator: csv.Separator) -> Bool {
   joined = cell.replace("\r", "\n").replace("\n", "{Char(separator)}")
   parts = joined.split(separator).list()
   parts.size >= Column.all.count(it => it.is_needed)
-    and parts.count(it => read_time(it.trim()) is not none) >= 2
+    and parts.count(it => read_time(unicode.trim(it)) is not none) >= 2
 }
 
 fn read_headings(headings: [Text]) -> List<Column?> {
@@ -169,7 +171,7 @@ fn cells_of(texts: [Text], columns: [Column?]) -> Cells {
       fail Unreadable { why: "It has more cells than there are headings." }
     }
 
-    if columns[at] is some(column) { cells[column] = csv.unescape_formula(text.trim()) }
+    if columns[at] is some(column) { cells[column] = csv.unescape_formula(unicode.trim(text)) }
   }
 
   cells
@@ -198,11 +200,11 @@ fn read_row(written: WrittenRow, columns: [Column?]) -> Row {
 
   planned = times("planned", due_out.on(date), due_in)
   flight = Flight {
-    number: needed(cells, :flight),
-    aircraft: needed(cells, :aircraft).upper_ascii(),
-    crew: (cells.get(:crew) else "").upper_ascii(),
-    from: (cells.get(:from) else "").upper_ascii(),
-    to: (cells.get(:to) else "").upper_ascii(),
+    number: standard_spelling(needed(cells, :flight)),
+    aircraft: standard_spelling(needed(cells, :aircraft)),
+    crew: standard_spelling(cells.get(:crew) else ""),
+    from: standard_spelling(cells.get(:from) else ""),
+    to: standard_spelling(cells.get(:to) else ""),
     planned,
     actual: times("actual", left.following(planned.departure), arrived),
     note: cells.get(:note) else "",
