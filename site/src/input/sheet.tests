@@ -216,3 +216,7 @@ test "no kind of space around a cell changes it" {
   text = "{headings},note\n{good_row},Fog"
   expect read_sheet(text.replace(",", "{space},{space}")) == read_sheet(text)
 }
+
+test "a dash isn't a crew" {
+  expect read_sheet("{headings}\n{good_row.replace("X", "-")}").flights[0].crew == ""
+}
