@@ -220,3 +220,16 @@ test "no kind of space around a cell changes it" {
 test "a dash isn't a crew" {
   expect read_sheet("{headings}\n{good_row.replace("X", "-")}").flights[0].crew == ""
 }
+
+test "a mark for nothing is read as an empty cell, in each column that connects flights" {
+  mark = each("-", "--", "—", "?", ".", "n/a", "#N/A", "NULL", "\u{200e}")
+  cell = each("G-ABC", "ANN", "EDI", "AMS")
+  text = "{headings},from,to\nF1,G-ABC,ANN,1970-01-01 06:00,07:00,06:10,07:05,EDI,AMS"
+  expect read_sheet(text.replace(cell, mark)) == read_sheet(text.replace(cell, ""))
+}
+
+test "one letter or digit makes a name, and a flight's number can be a mere mark" {
+  crew = each("7", "李", "NA", "-A")
+  row = "-,A,{crew},1970-01-01 06:00,07:00,06:10,07:05"
+  expect read_sheet("{headings}\n{row}").flights.map(it => it.crew) == [crew]
+}
