@@ -10,3 +10,15 @@ pub fn standard_spelling(written: Str) -> Text {
 
   unicode.nfc(unicode.upper(unicode.words(visible).join(" ")))
 }
+
+// Returns none for a dash or another mark for nothing, which would connect all the flights that
+// have it.
+pub fn read_name(written: Str) -> Text? {
+  name = standard_spelling(written)
+  if name is "N/A" | "#N/A" | "NULL" { return none }
+  for letter in name.chars {
+    if unicode.is_letter(letter) or unicode.is_digit(letter) { return name }
+  }
+
+  none
+}

@@ -5,7 +5,7 @@ import unicode
 import ../rules/flight { Flight, Minute, Times }
 import ../rules/period { day }
 import ./columns { Column, column_headed }
-import ./names { standard_spelling }
+import ./names { read_name, standard_spelling }
 import ./written_time { WrittenTime, read_time }
 
 // A time this far from the rest is surely a slip, and would stretch the timeline out of all use.
@@ -201,10 +201,10 @@ fn read_row(written: WrittenRow, columns: [Column?]) -> Row {
   planned = times("planned", due_out.on(date), due_in)
   flight = Flight {
     number: standard_spelling(needed(cells, :flight)),
-    aircraft: standard_spelling(needed(cells, :aircraft)),
-    crew: standard_spelling(cells.get(:crew) else ""),
-    from: standard_spelling(cells.get(:from) else ""),
-    to: standard_spelling(cells.get(:to) else ""),
+    aircraft: name_in(cells, :aircraft) else fail lacks(:aircraft),
+    crew: name_in(cells, :crew) else "",
+    from: name_in(cells, :from) else "",
+    to: name_in(cells, :to) else "",
     planned,
     actual: times("actual", left.following(planned.departure), arrived),
     note: cells.get(:note) else "",
@@ -213,9 +213,11 @@ fn read_row(written: WrittenRow, columns: [Column?]) -> Row {
   Row { line: written.line, flight, has_offsets: due_out.has_offset }
 }
 
-fn needed(cells: Cells, column: Column) -> Text {
-  cells.get(column) else fail Unreadable { why: "It has no {column.label()}." }
-}
+fn needed(cells: Cells, column: Column) -> Text { cells.get(column) else fail lacks(column) }
+
+fn lacks(column: Column) -> Unreadable { Unreadable { why: "It has no {column.label()}." } }
+
+fn name_in(cells: Cells, column: Column) -> Text? { read_name(try cells.get(column)) }
 
 fn time_in(cells: Cells, column: Column) -> WrittenTime {
   text = needed(cells, column)
