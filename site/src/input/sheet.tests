@@ -88,6 +88,15 @@ test "rows can't vanish between two ditto marks" {
   expect problems_in(written) == ["3: A quote here runs on into other rows, and would hide them."]
 }
 
+test "nor after a quote in the headings, or one that's closed in an earlier column" {
+  times = "1970-01-01 08:00,09:00,08:00,09:00"
+  (text, line) = each(
+    ("{headings},\"note\n{good_row},Snow 5\"\nF2,B,X,{times},", 1),
+    ("{headings},note\n{good_row},Fog\nF2,B,X,{times},\"\nF3,\",X,{times},", 3),
+  )
+  expect problems_in(text) == ["{line}: A quote here runs on into other rows, and would hide them."]
+}
+
 test "a quoted note can have several lines, with commas and times in them" {
   note = each("Fog, ice,\nwind, snow, hail, rain", "Slots:\n06:05, 06:10", "a,b,c,d,06:05,06:10")
   sheet = read_sheet("{headings},note\n{good_row},\"{note}\"")
