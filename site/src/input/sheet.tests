@@ -97,6 +97,32 @@ test "nor after a quote in the headings, or one that's closed in an earlier colu
   expect problems_in(text) == ["{line}: A quote here runs on into other rows, and would hide them."]
 }
 
+test "wherever a quote opens and a later row closes it, the sheet is refused at the first" (
+  has_ditto_marks: Bool,
+) {
+  rows = List.filled_by(4, n => "F{n},A,X,1970-01-01 06:00,07:00,06:10,07:05,Fog")
+  first_column = each(0..8)
+  grid = csv.rows("{headings},note\n{rows.join("\n")}", ',')
+    .map(row => row[first_column..] + row[..first_column])
+
+  (opens, closes) = each((0, 1), (0, 2), (1, 2), (1, 3), (3, 4))
+  for from in 0..8 {
+    for to in 0..8 {
+      var cells = copy grid
+      cells[opens][from] = if has_ditto_marks { "\"" } else { "\"{grid[opens][from]}" }
+      cells[closes][to] = if has_ditto_marks { "\"" } else { "{grid[closes][to]}\"" }
+      sheet = read_sheet(cells.map(row => row.join(",")).join("\n"))
+      expect sheet.flights.is_empty() and sheet.problems.map(it => Int(it.line)) == [opens + 1]
+    }
+  }
+}
+
+test "a heading can have several lines" {
+  wrapped = headings.replace("planned departure", "\"Planned\ndeparture\"")
+  expect read_sheet("{wrapped},\"Seats,\n2027\"\n{good_row}")
+    == read_sheet("{headings}\n{good_row}")
+}
+
 test "a quoted note can have several lines, with commas and times in them" {
   note = each("Fog, ice,\nwind, snow, hail, rain", "Slots:\n06:05, 06:10", "a,b,c,d,06:05,06:10")
   sheet = read_sheet("{headings},note\n{good_row},\"{note}\"")
