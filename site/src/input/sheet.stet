@@ -6,6 +6,7 @@ import ../rules/flight { Flight, Minute, Times }
 import ../rules/period { day }
 import ./columns { Column, column_headed }
 import ./names { read_name, standard_spelling }
+import ./stray_quotes { headings_hide_rows, hides_rows }
 import ./written_time { WrittenTime, read_time }
 
 // A time this far from the rest is surely a slip, and would stretch the timeline out of all use.
@@ -84,6 +85,7 @@ fn read_grid(text: Str) -> Grid {
     csv.repair(text, separator, csv.Leniency { quotes: :allow_bare, trim_around_quotes: true })
   var reader = csv.reader(repaired, separator)
   if not reader.next() { return Grid {} }
+  if headings_hide_rows(reader.row, separator) { fail quote_runs_on(reader.line) }
 
   columns = read_headings(reader.row) catch failure {
     fail Problem { line: reader.line, message: failure.why }
@@ -92,13 +94,7 @@ fn read_grid(text: Str) -> Grid {
   var rows = List<WrittenRow>()
   while reader.next() {
     if reader.row.all(cell => cell.is_blank()) { continue }
-    if reader.row.any(cell => hides_rows(cell, separator)) {
-      fail Problem {
-        line: reader.line,
-        message: "A quote here runs on into other rows, and would hide them.",
-      }
-    }
-
+    if hides_rows(reader.row, columns.size, separator) { fail quote_runs_on(reader.line) }
     rows.push(WrittenRow { line: reader.line, cells: reader.row })
   }
 
@@ -138,15 +134,8 @@ fn read_rows(grid: Grid) -> Sheet {
   keep_those_that_fit(rows, problems)
 }
 
-// Two stray quotes, such as ditto marks, are valid CSV for one cell that holds all that's between
-// them. Unlike a note of several lines, that cell has a row's worth of cells, with times among
-// them.
-fn hides_rows(cell: Str, separator: csv.Separator) -> Bool {
-  if not cell.has('\n') and not cell.has('\r') { return false }
-  joined = cell.replace("\r", "\n").replace("\n", "{Char(separator)}")
-  parts = joined.split(separator).list()
-  parts.size >= Column.all.count(it => it.is_needed)
-    and parts.count(it => read_time(unicode.trim(it)) is not none) >= 2
+fn quote_runs_on(line: Size) -> Problem {
+  Problem { line, message: "A quote here runs on into other rows, and would hide them." }
 }
 
 fn read_headings(headings: [Text]) -> List<Column?> {
