@@ -76,6 +76,10 @@ test "headings that can't be used are reported on their own line" {
   expect problems_in("\n\n{headings},tail") == ["3: More than one heading means “aircraft”."]
 }
 
+test "an empty row of a spreadsheet can be copied along above the headings" {
+  expect problems_in(",,,,,,\n{headings}\n{good_row}".replace(",", "\t")).is_empty()
+}
+
 test "rows can't vanish between two ditto marks" {
   times = "1970-01-01 08:00,09:00,08:00,09:00"
   text = each(
