@@ -188,6 +188,7 @@ table Kind      | fate: Fate | written: Str {
 }
 
 test "each pasted row is in the week, or is listed by the line that it starts on" (
+  kinds_above: List<Kind>,
   drawn: List<(Kind, u8)>,
   has_tabs: Bool,
   has_returns: Bool,
@@ -196,7 +197,8 @@ test "each pasted row is in the week, or is listed by the line that it starts on
   rows = drawn.map(((kind, number)) => (kind, "F{number % 8}"))
     + List.filled_by(drawn.size + 1, at => (Kind.plain, "P{at}"))
 
-  var text = "{headings},note", kept = List<Text>(), listed = List<Int>()
+  above = kinds_above.filter(it => it.fate == :skipped).map(it => "{it.written}\n").join("")
+  var text = "{above}{headings},note", kept = List<Text>(), listed = List<Int>()
   for (kind, number) in rows {
     text += "\n"
     if kind.fate == :kept and not kept.has(number) {
