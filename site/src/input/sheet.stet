@@ -84,7 +84,7 @@ fn read_grid(text: Str) -> Grid {
   repaired =
     csv.repair(text, separator, csv.Leniency { quotes: :allow_bare, trim_around_quotes: true })
   var reader = csv.reader(repaired, separator)
-  if not reader.next() { return Grid {} }
+  if not next_filled_row(edit reader) { return Grid {} }
   if headings_hide_rows(reader.row, separator) { fail quote_runs_on(reader.line) }
 
   columns = read_headings(reader.row) catch failure {
@@ -92,8 +92,7 @@ fn read_grid(text: Str) -> Grid {
   }
 
   var rows = List<WrittenRow>()
-  while reader.next() {
-    if reader.row.all(cell => cell.is_blank()) { continue }
+  while next_filled_row(edit reader) {
     if hides_rows(reader.row, columns.size, separator) { fail quote_runs_on(reader.line) }
     rows.push(WrittenRow { line: reader.line, cells: reader.row })
   }
@@ -132,6 +131,14 @@ fn read_rows(grid: Grid) -> Sheet {
   }
 
   keep_those_that_fit(rows, problems)
+}
+
+fn next_filled_row(edit reader: csv.Reader) -> Bool {
+  while reader.next() {
+    if reader.row.any(cell => not cell.is_blank()) { return true }
+  }
+
+  false
 }
 
 fn quote_runs_on(line: Size) -> Problem {
