@@ -75,6 +75,18 @@ test "two tabs keep their own weeks, and one doesn't erase what the other pasted
   expect other.count(css(".aircraft")) == 2
 }
 
+test "going back to its own flights in an old tab doesn't erase newer ones" {
+  older = open_example()
+  older.click("Week")
+  older.click("An ordinary week (invented)")
+  newer = open_tab("/")
+  trace_rows(newer, [one_flight])
+  older.click("Week")
+  older.click("Your flights")
+  newer.reload()
+  expect newer.texts(css(".aircraft")) == ["N1"]
+}
+
 test "the Tab key leaves the field, and Clear makes room for another week" {
   tab = open_example()
   tab.click("Paste flights")
