@@ -1,4 +1,4 @@
-import test_tabs { css, open_tab }
+import test_tabs { BrowserTab, css, open_tab, role }
 import ./steps { headings, open_example, paste_field, trace_rows }
 
 with test_tabs
@@ -85,6 +85,34 @@ test "going back to its own flights in an old tab doesn't erase newer ones" {
   older.click("Your flights")
   newer.reload()
   expect newer.texts(css(".aircraft")) == ["N1"]
+}
+
+type Act = invented_week | own_flights | turn_times | abandoned_draft
+
+fn act_in(tab: BrowserTab, act: Act) {
+  targets: List<Text> = match act {
+    :invented_week => ["Week", "An ordinary week (invented)"]
+    :own_flights => ["Week", role(:option, "Your flights")]
+    :turn_times => ["Turn times", "Apply"]
+    :abandoned_draft => ["Paste flights", "Clear", "Cancel"]
+  }
+
+  for target in targets { tab.click(target) }
+}
+
+test "only tracing a sheet changes which one is saved" {
+  set_time_limit(120s)
+
+  older = open_example()
+  newer = open_tab("/")
+  trace_rows(newer, [one_flight])
+  for act in Act.all + Act.all.reversed() {
+    act_in(older, act)
+    expect newer.stored(:local, "knock-on") is some(saved) and saved.contains(one_flight)
+  }
+
+  act_in(older, :own_flights)
+  expect older.texts(css(".aircraft")) == ["G-ONE", "G-TWO"]
 }
 
 test "the Tab key leaves the field, and Clear makes room for another week" {
