@@ -43,6 +43,11 @@ pub fn open_pasted(text: Str) {
   start_over()
 }
 
+pub fn reopen_pasted() {
+  source.reopen_pasted()
+  start_over()
+}
+
 fn start_over() {
   @brushed = none
   @axis = opening_frame(source.week)

@@ -40,6 +40,12 @@ pub fn open_pasted(take pasted: Text) {
   @saved.change(it => it = Settings { ..it, pasted, shows_pasted: true })
 }
 
+// This leaves the saved text alone, since another tab may have pasted a newer one.
+pub fn reopen_pasted() {
+  @settings = Settings { ..@settings, shows_pasted: true }
+  @saved.change(it => it = Settings { ..it, shows_pasted: true })
+}
+
 pub fn set_turns(wanted: Turns) {
   @turns = wanted
   @saved_turns.set(wanted)

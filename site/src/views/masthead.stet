@@ -29,7 +29,7 @@ view WeekMenu() {
       </menus.Option>
     }
     if not settings.pasted.is_empty() {
-      <menus.Option selected={settings.shows_pasted} on.click={focus.open_pasted(settings.pasted)}>
+      <menus.Option selected={settings.shows_pasted} on.click={focus.reopen_pasted()}>
         "Your flights"
       </menus.Option>
     }

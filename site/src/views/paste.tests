@@ -94,7 +94,7 @@ fn act_in(tab: BrowserTab, act: Act) {
     :invented_week => ["Week", "An ordinary week (invented)"]
     :own_flights => ["Week", role(:option, "Your flights")]
     :turn_times => ["Turn times", "Apply"]
-    :abandoned_draft => ["Paste flights", "Clear", "Cancel"]
+    :abandoned_draft => ["Paste flights", "Clear", "Fill in an example", "Cancel"]
   }
 
   for target in targets { tab.click(target) }
