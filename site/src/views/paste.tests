@@ -34,6 +34,14 @@ test "the dialog says what it will leave out, and closing it keeps the draft and
   expect tab.value(paste_field) == draft
 }
 
+test "a reload asks before it drops flights that were typed and not yet traced" {
+  tab = open_tab("/")
+  tab.click("Paste flights")
+  tab.type(paste_field, "{headings}\n{one_flight}")
+  tab.reload()
+  expect tab.browser_messages() == ["Leave site?"]
+}
+
 test "the dialog counts the rows that it has no room to list, and the page lists them all" {
   tab = open_tab("/")
   trace_rows(tab, [one_flight] + List.filled(53, "oops"[..]))
