@@ -42,6 +42,26 @@ test "a reload asks before it drops flights that were typed and not yet traced" 
   expect tab.browser_messages() == ["Leave site?"]
 }
 
+test "the browser asks before a reload just when that would lose the field's text" {
+  set_time_limit(120s)
+
+  tab = open_example()
+  (text, button, is_storage_full) = each(
+    ("{headings}\n{one_flight}", "Cancel", false),
+    ("{headings}\n{one_flight}", "Trace the delays", false),
+    ("{headings}\n{one_flight}", "Trace the delays", true),
+    ("", "Cancel", false),
+  )
+  tab.set_storage_full(is_storage_full)
+  tab.click("Paste flights")
+  tab.type(paste_field, text)
+  tab.click(button)
+  tab.reload()
+  tab.click("Paste flights")
+  is_lost = text != "" and tab.value(paste_field) != text
+  expect tab.browser_messages().has("Leave site?") == is_lost
+}
+
 test "the dialog counts the rows that it has no room to list, and the page lists them all" {
   tab = open_tab("/")
   trace_rows(tab, [one_flight] + List.filled(53, "oops"[..]))
