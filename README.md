@@ -9,7 +9,7 @@ A week of flights in aircraft lanes, with each late departure traced back throug
 
 ## Using it
 
-- It opens on an invented week. **Paste flights** takes your own, as CSV, spreadsheet cells or a file, and has an example of the columns. The sheet that was traced last, in any tab, is kept in this browser.
+- It opens on an invented week. **Paste flights** takes your own, as CSV, spreadsheet cells or a file, and has an example of the columns. The sheet that was traced last, in any tab, is kept in this browser, which asks before you leave a tab that has any other.
 - **Click a flight** to light up its ancestors and descendants, and to see how its delay divides.
 - **Drag across the hourly chart** or the lanes' ruler to rank a period's original delays. *Started in this period* follows them forward, however far they go. *Felt in this period* follows the period's late departures back.
 - Drag the lanes to pan, and pinch or use the buttons to zoom. **Table** lists the flights, reaches any of them from the keyboard, and downloads the results.

@@ -46,6 +46,8 @@ pub fn reopen_pasted() {
   @saved.change(it => it = Settings { ..it, shows_pasted: true })
 }
 
+pub fn is_saved(pasted: Str) -> Bool { @saved.value.pasted == pasted and not @saved.has_failed }
+
 pub fn set_turns(wanted: Turns) {
   @turns = wanted
   @saved_turns.set(wanted)

@@ -1,5 +1,6 @@
 // The page's title, and the ways to open a week.
 import icons { Icon }
+import router
 import widgets/menus
 import ../focus
 import ../input/invented { Story }
@@ -41,6 +42,12 @@ view PasteButton() {
 
   // The draft outlives the dialog, so that a stray click outside it loses nothing.
   var draft = source.settings.pasted
+
+  task guard_draft {
+    run while not @draft.is_blank() and not source.is_saved(@draft)
+
+    await router.ask_before_leaving("Leave, and lose the flights that you pasted?")
+  }
 
   fn trace_draft() {
     focus.open_pasted(@draft)
