@@ -84,6 +84,14 @@ test "a file can be dropped in, unless it isn't text" {
   expect tab.texts(css(".aircraft")) == ["N1"]
 }
 
+test "the dialog quotes a bad row from a file whose lines end as an old Mac's do" {
+  tab = open_tab("/")
+  tab.add_file("week.csv", "text/csv", "{headings}\r{one_flight}\roops\r".bytes)
+  tab.click("Paste flights")
+  tab.drop_files(css(".paste-zone"), ["week.csv"])
+  expect tab.texts(css(".problems li")) == ["Line 3. It has no planned departure. oops"]
+}
+
 test "flights open even if they can't be saved" {
   tab = open_tab("/")
   tab.set_storage_full(true)
