@@ -1,4 +1,5 @@
 // The dialog for pasting flights. It reads them as they're typed, and says what it would leave out.
+import csv
 import icons { Icon }
 import uploads
 import widgets/dialog
@@ -82,7 +83,7 @@ view Instructions() {
 }
 
 view Problems(problems: [Problem], text: Str) {
-  live lines: List<Text> = text.lines().map(line => "{line}")
+  live lines: List<Text> = csv.repair(text, csv.guess_separator(text)).lines().map(line => "{line}")
 
   <ul class="problems">
     for problem in problems[..min(problems.size, most_problems_listed)] key problem.line {
