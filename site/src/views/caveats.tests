@@ -1,4 +1,6 @@
+import json
 import test_tabs { css, open_tab }
+import ../source { Settings }
 import ./steps { headings, paste_field }
 
 with test_tabs
@@ -24,4 +26,16 @@ test "rows that were left out and connections that look wrong stay on show" {
     "Z5, Mon 1 17:00: plane N1 last landed at EDI, and not AMS. A flight may be missing.",
   ]
   expect tab.is_visible("Times are UTC")
+}
+
+test "a saved sheet that's refused isn't said to have lost just one line" {
+  tab = open_tab("/")
+  tab.store(:local, "knock-on", json.encode(Settings {
+    pasted: "{headings}\n\"",
+    shows_pasted: true,
+  }))
+
+  tab.reload()
+  expect tab.texts(css(".caveats"))
+    == ["None of your flights could be read. Line 2: This isn't valid CSV: a quote isn't closed."]
 }
