@@ -1,5 +1,6 @@
 import json
 import test_tabs { css, open_tab }
+import ../input/sheet { read_sheet }
 import ../source { Settings }
 import ./steps { headings, paste_field }
 
@@ -38,4 +39,15 @@ test "a saved sheet that's refused isn't said to have lost just one line" {
   tab.reload()
   expect tab.texts(css(".caveats"))
     == ["None of your flights could be read. Line 2: This isn't valid CSV: a quote isn't closed."]
+}
+
+test "if a saved sheet gives no flights for any reason, that shows, and the text can be mended" {
+  row = "Z1,N1,X,2027-03-01 10:00,11:00,10:30,11:30"
+  pasted = each("oops", "{headings},\"\n{row},\"\n{row}", "{headings}\n{row.replace("N1", "-")}")
+  tab = open_tab("/")
+  tab.store(:local, "knock-on", json.encode(Settings { pasted, shows_pasted: true }))
+  tab.reload()
+  expect tab.screen().contains(read_sheet(pasted).problems[0].message)
+  tab.click("Paste flights")
+  expect tab.value(paste_field) == pasted
 }
