@@ -1,4 +1,4 @@
-import test_tabs { css, open_tab }
+import test_tabs { BrowserTab, css, open_tab }
 import ./steps { brush_hours, open_example, trace_rows }
 
 with test_tabs
@@ -74,6 +74,26 @@ test "the tree has each flight under the one that delayed it" {
   expect levels == ["XY1 60 new", "XY4 35 via crew, XY3 50 via plane", "XY5 45 via plane"]
   tab.click(css(".family [aria-level='3']"))
   expect tab.texts(css(".trace h2")) == ["XY5 AMS–LCY"]
+}
+
+// One plane flies every hour with no slack, so each flight inherits from the one before.
+fn open_chain(length: Size) -> BrowserTab {
+  rows = List.filled_by(length, n => "ZZ10{n},N1,,2027-03-01 {n}:00,{n}:30,{n}:20,{n}:50")
+  tab = open_tab("/")
+  tab.resize(1440, 1000)
+  trace_rows(tab, rows.map(row => row[..]))
+  tab
+}
+
+// Whether there's room inside the tree for a number and its minutes.
+fn has_room_at(tab: BrowserTab, level: Int) -> Bool {
+  tree = tab.bounding_box(css(".family"))
+  label = tab.bounding_box(css(".family [aria-level='{level}'] > :nth-child(2)"))
+  label.x + 130.0 <= tree.x + tree.width
+}
+
+test "the fifteenth flight of a chain can be read in the tree" {
+  expect has_room_at(open_chain(15), 15)
 }
 
 test "a flight that left on time can still start a delay" {
