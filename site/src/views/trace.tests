@@ -96,6 +96,14 @@ test "the fifteenth flight of a chain can be read in the tree" {
   expect has_room_at(open_chain(15), 15)
 }
 
+test "each flight of a day-long chain can be read in the tree, on any screen" {
+  tab = open_chain(24)
+  for width in [360, 800, 1100, 1440] {
+    tab.resize(width, 1000)
+    for level in 1..=24 { expect has_room_at(tab, level) }
+  }
+}
+
 test "a flight that left on time can still start a delay" {
   tab = open_tab("/")
   trace_rows(tab, [
