@@ -35,6 +35,30 @@ test "the timeline follows a drag, and stops when it's let go" {
   expect (tab.bounding_box("XY3, Tue 5 07:40").x - before).round() == 80.0
 }
 
+test "a sideways wheel pans the timeline, and an upright one doesn't" {
+  tab = open_example()
+  before = tab.bounding_box("XY3, Tue 5 07:40").x
+  tab.scroll_by(css("#plot"), 50.0, 0.0)
+  tab.scroll_by(css("#plot"), 10.0, -40.0)
+  expect (tab.bounding_box("XY3, Tue 5 07:40").x - before).round() == -50.0
+}
+
+test "a pinch keeps the times under both fingers, and chooses nothing" {
+  tab = open_example()
+  finger = tab.bounding_box(css("#plot")).x + 300.0
+  before = tab.bounding_box("XY3, Tue 5 07:40")
+  tab.finger_down(css("#plot"), 300.0, 10.0)
+  tab.finger_down(css("#plot"), 400.0, 10.0, finger: 2)
+  tab.finger_move(css("#plot"), 500.0, 10.0, finger: 2)
+  tab.finger_up(finger: 2)
+  tab.finger_up()
+
+  after = tab.bounding_box("XY3, Tue 5 07:40")
+  misses = [after.width - 2.0 * before.width, after.x - finger - 2.0 * (before.x - finger)]
+  expect misses.all(pixels => pixels.abs() < 0.1)
+  expect lit(tab)[1] == "XY1"
+}
+
 test "buttons and keys zoom" {
   tab = open_example()
   tab.click("Fit all days")
