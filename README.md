@@ -37,7 +37,7 @@ The proofs begin with a sheet's rows, and end with the values that the views are
 - Reading headings, cells and times, the download, and the invented weeks.
 - Pointing out connections that look wrong. Generated weeks check that each one that wasn't made is pointed out.
 - Handing the open flights, turn times, period and chosen flight to the calculation, and all that the page draws. Page tests compare its figures, bars and lines with mornings that were worked out by hand, and try a week of 10,000 flights. Zooming with Ctrl and the wheel has no test, since a test's wheel comes without the Ctrl.
-- That the calculation returns. It checks as it runs that no number overflows, that each position is in the week, and that no flight passes on more minutes than it landed with. It would stop if one of those failed.
+- That the calculation returns. It checks as it runs that no number overflows and that each position is in the week, and would stop if either failed.
 
 ## What the brief left open
 

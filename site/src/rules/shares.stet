@@ -6,7 +6,7 @@ pub data Share { origin: Size, minutes: Int } where minutes >= 0
 // Shrinks the shares in proportion, to whole minutes that add up to `kept`. What one share loses by
 // rounding is carried to the next, and a share that's left with nothing is dropped.
 pub fn shrink(shares: [Share], kept: Int) -> List<Share> {
-  require 0 < kept <= shares.sum(it => it.minutes)
+  proved require 0 < kept <= shares.sum(it => it.minutes)
   proved require has_each_origin_once(shares)
   claim result.sum(it => it.minutes) == kept
   claim every part in result {

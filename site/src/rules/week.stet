@@ -172,6 +172,11 @@ fn connect(resource: Resource, legs: [Leg], last: Size?, flight: Flight, turn: S
 
 fn next_leg(legs: [Leg], flight: Flight, plane: Inbound?, crew: Inbound?) -> Leg {
   proved require every at in 0..legs.size { looks_back(legs, at, legs[at]) }
+  proved require every arrival in [plane, crew] {
+    if arrival is some(came) {
+      legs.get(came.leg) is some(previous) and came.late == landed_late(previous.flight)
+    }
+  }
 
   parts = split(flight, plane, crew)
   shares = match parts.source {
@@ -185,7 +190,9 @@ fn next_leg(legs: [Leg], flight: Flight, plane: Inbound?, crew: Inbound?) -> Leg
 // A flight lands with the minutes that it inherited, and those that it lost itself.
 fn hand_down(parent: Leg, at: Size, inherited: Int) -> List<Share> {
   proved require every share in parent.shares { share.origin < at }
+  proved require 0 < inherited <= landed_late(parent.flight)
   claim are_parts_of(parent, at, result, inherited)
+  claim result.sum(it => it.minutes) == inherited
 
   own = Share { origin: at, minutes: parent.split.new + parent.flight.lost_en_route() }
   on_arrival = parent.shares + [own]
