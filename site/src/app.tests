@@ -1,4 +1,4 @@
-import test_tabs { css, open_tab }
+import test_tabs { css, open_blank_tab, open_tab }
 import ./views/steps { headings, open_example, trace_rows }
 
 with test_tabs
@@ -18,6 +18,13 @@ test "the page and its ranking fit a phone" {
   expect not tab.overflows_horizontally(css("html"))
   expect not tab.overflows_horizontally(css(".ranking"))
   expect tab.count(css(".tick")) <= 5
+}
+
+test "a first visit in a short window opens at the top" {
+  tab = open_blank_tab()
+  tab.resize(390, 400)
+  tab.visit("/")
+  expect tab.bounding_box(css(".masthead")).y == 0.0
 }
 
 test "a week with no delays says so" {
