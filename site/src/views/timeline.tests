@@ -133,3 +133,22 @@ test "a large fleet opens at its worst delay, and can be cut down to the lit lan
   tab.click("Stop tracing")
   expect tab.count(css(".aircraft")) > 10
 }
+
+test "whenever the lanes are laid out afresh, they scroll to the chosen one and the page doesn't" {
+  tab = open_tab("/")
+  tab.resize(1440, 400)
+  rows = List.filled_by(80, n => "A{n},A{n},,2027-03-01 10:00,11:00,10:0{Int(n == 50)},11:00")
+  trace_rows(tab, rows.map(row => row[..]))
+  for clicks in [
+    "Lit lanes only,Lit lanes only",
+    "Table,Aircraft lanes",
+    "Week,An ordinary week (invented)",
+    "Week,Your flights",
+  ] {
+    for target in clicks.split(',') { tab.click(target) }
+    expect tab.bounding_box(css(".masthead")).y == 0.0
+    (bar, ruler) =
+      (tab.bounding_box(css("[data-kin=chosen] .bar")), tab.bounding_box(css(".ruler")))
+    expect bar.overlaps(tab.bounding_box(css("#lanes"))) and not bar.overlaps(ruler)
+  }
+}
