@@ -80,11 +80,5 @@ pub fn frame_period() {
 pub fn go_to(leg: Size) {
   @chosen = leg
   @axis = frame_flight(source.week, source.week.legs[leg].flight, @axis)
-  reveal_chosen_lane()
-}
-
-pub fn reveal_chosen_lane() {
-  if @chosen is some(at) {
-    Window.reveal_row("lanes", source.week.legs[at].flight.aircraft)
-  }
+  Window.reveal_row("lanes", source.week.legs[leg].flight.aircraft)
 }

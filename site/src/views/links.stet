@@ -35,8 +35,11 @@ view Link(from: Flight, to: Flight) {
   <path class="line" d={curve}/>
 }
 
-fn height_of(flight: Flight) -> F64 {
+fn height_of(flight: Flight) -> F64 { F64(lane_top(flight)) + bar_middle }
+
+// How many pixels down a lit flight's lane begins.
+pub fn lane_top(flight: Flight) -> Int {
   row = focus.lanes.find_where(lane => lane.aircraft == flight.aircraft)
     else panic("every lit flight has a lane")
-  F64(row * lane_height) + bar_middle
+  row * lane_height
 }

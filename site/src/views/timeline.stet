@@ -9,18 +9,23 @@ import ../source
 import ../words
 import ./brush { Band, Brush }
 import ./lane { AircraftLane }
-import ./links { Links }
+import ./links { Links, lane_top }
 import ./screen
+
+const pixels_above_chosen = 145
 
 pub view Timeline() {
   var pressed: Size? = none
   live ticks = focus.axis.ticks(if screen.is_narrow { 5 } else { 12 })
 
-  task reveal_chosen {
+  // This scrolls just the lanes. Revealing the row would scroll the page too.
+  task scroll_to_chosen {
     restart on focus.lanes
 
     await next_draw()
-    focus.reveal_chosen_lane()
+    if focus.chosen is some(at) {
+      Window.scroll("lanes", 0, max(0, lane_top(source.week.legs[at].flight) - pixels_above_chosen))
+    }
   }
 
   <div class="scroller" id="lanes">
