@@ -7,6 +7,14 @@ A week of flights in aircraft lanes, with each late departure traced back throug
     stet prove
     stet release        # writes the site to site/dist
 
+## Questions for the owner
+
+1. **Who is blamed when a flight waits for a plane or crew that wasn't due in yet,** as after a swap? Say that the crew is 50 minutes late, the plane is 5 late and ready last, and the flight leaves 60 late. The brief credits the plane, and no flight is blamed for more than it lost, so 5 are inherited and 55 are new. The page points such flights out. Crediting the crew with 50 would rank them better, but would be an exception to the brief.
+2. **Should a very early departure be pointed out?** With no date on the actual time, a delay of 22 hours reads as 2 hours early, and so as none. A departure after midnight that's given the day before's date is early too. A limit, such as an hour, would catch both.
+3. **Should a flight that has left and not landed count?** It's left out and listed, so its delay isn't in the totals.
+4. **Do words such as TBD mean no crew?** They could be initials, so all the flights that have one share a crew.
+5. **Is refusing a sheet better than risking lost rows?** A real note of several lines that lists numbers, such as 101, 205, 310, 412, 530, looks like rows between stray quotes, and its CSV is refused, even if it was downloaded from here. The page could warn instead.
+
 ## Using it
 
 - It opens on an invented week. **Paste flights** takes your own, as CSV, spreadsheet cells or a file, and has an example of the columns. The sheet that was traced last, in any tab, is kept in this browser, which asks before you leave a tab that has any other.
@@ -34,8 +42,8 @@ These are proved for any flights and turn times, whenever the calculation return
 The proofs begin with a sheet's rows, and end with the values that the views are given. These are only tested:
 
 - Cutting the text into rows, with their line numbers, and choosing which rows to leave out. Generated sheets check both, row by row.
-- Reading headings, cells and times, the download, and the invented weeks.
-- Pointing out connections that look wrong. Generated weeks check that each one that wasn't made is pointed out.
+- Reading headings, cells and times, telling which names are the same, saving, the download, and the invented weeks.
+- Pointing out connections that look wrong. Generated weeks check that each one that wasn't made is pointed out, as is each flight whose wait for a plane or crew counts as new.
 - Handing the open flights, turn times, period and chosen flight to the calculation, and all that the page draws. Page tests compare its figures, bars and lines with mornings that were worked out by hand, and try a week of 10,000 flights. Zooming with Ctrl and the wheel has no test, since a test's wheel comes without the Ctrl.
 - That the calculation returns. It checks as it runs that no number overflows and that each position is in the week, and would stop if either failed.
 
@@ -49,7 +57,7 @@ The proofs begin with a sheet's rows, and end with the values that the views are
 - Flight numbers, aircraft, crews and airports are shown in capitals. Case, extra spaces and invisible characters don't tell two apart, but accents and punctuation do. An aircraft, crew or airport counts as blank if it has no letter or digit, or is N/A, #N/A or NULL.
 - Dates are written as 2027-01-05, since 05/01/2027 could be either of two days. Times are all on one clock, or all have offsets and are shown in UTC. A time with no date is from 3 hours before to under 21 hours after the one it follows.
 - A row is left out, and listed, if it's canceled, repeated, unreadable or over 31 days from the middle of the rest. Blank rows are skipped.
-- A whole sheet is refused, with the line and the reason, if its headings won't do or it isn't valid CSV. So is one in which stray quotes, such as two ditto marks, make one cell of several rows. The sign of that is a cell of several lines that would split into six or more with two times among them, or that's in a row that's too long, or in headings that have two times. Any other is taken as written.
+- A whole sheet is refused, with the line and the reason, if its headings won't do or it isn't valid CSV. So is one in which stray quotes, such as two ditto marks, make one cell of several rows. A cell of several lines is taken for that if it would split into six or more with two times among them, if its row is too long, or if it's among headings that have two times. Any other is taken as written.
 
 ## The code
 
