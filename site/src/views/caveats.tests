@@ -2,7 +2,7 @@ import json
 import test_tabs { css, open_tab }
 import ../input/sheet { read_sheet }
 import ../source { Settings }
-import ./steps { headings, paste_field }
+import ./steps { headings, paste_field, trace_rows }
 
 with test_tabs
 
@@ -27,6 +27,34 @@ test "rows that were left out and connections that look wrong stay on show" {
     "Z5, Mon 1 17:00: plane N1 last landed at EDI, and not AMS. A flight may be missing.",
   ]
   expect tab.is_visible("Times are UTC")
+}
+
+test "a delay of 22 hours that has no date counts as none, and is pointed out" {
+  tab = open_tab("/")
+  trace_rows(tab, ["A,N,X,2027-03-01 08:00,09:00,06:00,07:00"])
+  expect tab.is_visible("0 min of departure delay")
+  tab.click("1 thing to check in your flights")
+  expect tab.texts(css(".caveats li"))
+    == ["A, Mon 1 08:00: left 120 minutes early, so its actual departure may be on the wrong day."]
+
+  trace_rows(tab, ["A,N,X,2027-03-01 08:00,09:00,2027-03-02 06:00,07:00"])
+  expect tab.texts(css(".summary dd")) == ["0", "0", "1,320", "0"]
+  expect tab.count(css(".caveats")) == 0
+}
+
+test "a flight that left over an hour early is pointed out, and stays in the week" {
+  tab = open_tab("/")
+  trace_rows(tab, [
+    "A,N,X,2027-03-01 08:00,09:00,07:00,08:00",
+    "B,M,Y,2027-03-01 08:00,09:00,06:59,08:00",
+    "C,P,Z,2027-03-01 23:30,00:40,2027-03-01 00:20,01:30",
+  ])
+  expect tab.texts(css(".aircraft")) == ["M", "N", "P"]
+  tab.click("2 things to check in your flights")
+  expect tab.texts(css(".caveats li")) == [
+    "C, Mon 1 23:30: left 1,390 minutes early, so its actual departure may be on the wrong day.",
+    "B, Mon 1 08:00: left 61 minutes early, so its actual departure may be on the wrong day.",
+  ]
 }
 
 test "a saved sheet that's refused isn't said to have lost just one line" {
