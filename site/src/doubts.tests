@@ -1,4 +1,6 @@
+import ./input/sheet { read_sheet }
 import ./rules/examples { Drawn, hop }
+import ./rules/period { day }
 import ./rules/week { Turns }
 
 // The doubts follow each plane and crew for themselves, so they could part ways with the week.
@@ -60,4 +62,40 @@ test "no wait for a plane or a crew is called new unless it's pointed out" (draw
       expect doubts.any(it => it.starts_with("{words.name(leg.flight)}: "))
     }
   }
+}
+
+type NearAnHour = Int where 59 <= it <= 62
+type Departure = as_drawn | about_an_hour_early(NearAnHour) | early_by(u16)
+
+// The flights share planes and crews, so there are doubts about their connections too.
+test "each flight that left over an hour early is pointed out for it once, and no other is" (
+  drawn: List<(Drawn, Departure, Bool)>,
+) {
+  var text = "flight,aircraft,crew,std,sta,atd,ata", expected = List<Text>()
+  for at, (one, departure, has_date) in drawn {
+    flight = Flight { ..one.flight(), number: "F{at}" }
+    due = flight.planned.departure
+    early = match departure {
+      :as_drawn => due - flight.actual.departure
+      :about_an_hour_early(minutes) => Int(minutes)
+      // A time with no date is never read as more than three hours early.
+      :early_by(minutes) => Int(minutes) % if has_date { 2 * day } else { 181 }
+    }
+
+    planned = "{written(due, true)},{words.clock(due + 60)}"
+    actual = "{written(due - early, has_date)},{words.clock(due - early + 60)}"
+    text += "\n{flight.number},{flight.aircraft},{flight.crew},{planned},{actual}"
+    if early > 60 {
+      expected.push("{words.name(flight)}: left {early.with_commas()} minutes early")
+    }
+  }
+
+  week = Week(read_sheet(text).flights, Turns {})
+  expect week.legs.size == drawn.size
+  expect doubts_about(week).filter(it => it.contains("early")).sorted()
+    == expected.map(it => "{it}, so its actual departure may be on the wrong day.").sorted()
+}
+
+fn written(at: Int, has_date: Bool) -> Text {
+  if has_date { "{words.date_of(at)} {words.clock(at)}" } else { words.clock(at) }
 }
