@@ -43,7 +43,7 @@ The proofs begin with a sheet's rows, and end with the values that the views are
 
 - Cutting the text into rows, with their line numbers, and choosing which rows to leave out. Generated sheets check both, row by row.
 - Reading headings, cells and times, telling which names are the same, saving, the download, and the invented weeks.
-- Pointing out connections that look wrong. Generated weeks check that each one that wasn't made is pointed out, as is each flight whose wait for a plane or crew counts as new.
+- Pointing out departures and connections that look wrong. Generated weeks check that each flight that left more than 60 minutes early is pointed out for it once, and no other is. They also check that each connection that wasn't made is pointed out, as is each flight whose wait for a plane or crew counts as new.
 - Handing the open flights, turn times, period and chosen flight to the calculation, and all that the page draws. Page tests compare its figures, bars and lines with mornings that were worked out by hand, and try a week of 10,000 flights. Zooming with Ctrl and the wheel has no test, since a test's wheel comes without the Ctrl.
 - That the calculation returns. It checks as it runs that no number overflows and that each position is in the week, and would stop if either failed.
 
@@ -51,7 +51,8 @@ The proofs begin with a sheet's rows, and end with the values that the views are
 
 - **Ready** is 30 minutes after arrival for a plane and 25 for a crew, which **Turn times** changes. If the timetable planned a shorter turn, that's used, so an arrival that's on time is never blamed. A plane or crew that was due in after the flight was due out is ready when it lands, and any wait beyond its own lateness is new.
 - An **original delay** is a flight's new minutes, and any that it lost en route. The minutes that it **caused** are departure minutes: its own, and its share of later flights'. When only part of a delay is passed on, each share shrinks in proportion, to whole minutes. A flight that only passed a delay on is lit, but isn't ranked.
-- Leaving early counts as no delay. A night on the ground absorbs delay as any other ground time does.
+- Leaving early counts as no delay. A flight that left more than 60 minutes early is listed among the things to check, since its actual departure may be on the wrong day. With no date on that time, a delay of 23 hours or more can still go unnoticed.
+- A night on the ground absorbs delay as any other ground time does.
 - A period is whole hours, and a flight belongs to the hour in which it was due to leave.
 - A flight has one crew, or none. Two flights of a plane or crew that overlap, or were flown out of their planned order, pass on nothing, and the page points them out.
 - Flight numbers, aircraft, crews and airports are shown in capitals. Case, extra spaces and invisible characters don't tell two apart, but accents and punctuation do. An aircraft, crew or airport counts as blank if it has no letter or digit, or is N/A, #N/A or NULL.

@@ -1,13 +1,24 @@
-// Finds the connections that look wrong. A slip in the data can make an inherited delay look new.
+// Finds the departures and connections that look wrong. A slip in the data can hide a delay, or
+// make an inherited one look new.
 import ./rules/flight { Flight }
 import ./rules/split { Resource }
 import ./rules/week { Week }
 import ./words
 
+// A flight that seems to have left more minutes early than this may really have left a day later.
+const most_believably_early = 60
+
 pub fn doubts_about(week: Week) -> List<Text> {
   var doubts = List<Text>(), last_of = Map<(Resource, Text), Size>()
   for at, leg in week.legs {
     flight = leg.flight
+    early = flight.planned.departure - flight.actual.departure
+    if early > most_believably_early {
+      doubts.push(
+        "{words.name(flight)}: left {early.with_commas()} minutes early, so its actual departure may be on the wrong day."
+      )
+    }
+
     for (resource, name) in [(Resource.plane, flight.aircraft), (Resource.crew, flight.crew)] {
       if name.is_empty() { continue }
       if last_of.get((resource, name)) is some(last)
