@@ -1,3 +1,5 @@
+import ../rules/week { Leg, Turns, Week }
+
 const headings =
   "flight,aircraft,crew,planned departure,planned arrival,actual departure,actual arrival"
 
@@ -273,4 +275,28 @@ test "one letter or digit makes a name, and a flight's number can be a mere mark
   crew = each("7", "李", "NA", "-A")
   row = "-,A,{crew},1970-01-01 06:00,07:00,06:10,07:05"
   expect read_sheet("{headings}\n{row}").flights.map(it => it.crew) == [crew]
+}
+
+fn legs_of(text: Str) -> List<Leg> { Week(read_sheet(text).flights, Turns {}).legs }
+
+test "flights with TBD for a crew pass no delay to each other, though TBD1 is a crew" {
+  (first, second, crews, by_crew, new) =
+    each(("TBD", "tbd", ["", ""], 0, 60), ("TBD1", "TBD1", ["TBD1", "TBD1"], 55, 5))
+  legs = legs_of("""
+    {headings}
+    A,N,{first},2027-03-01 08:00,09:00,09:00,10:00
+    B,M,{second},2027-03-01 09:30,10:30,10:30,11:30
+    """)
+  expect (legs[1].split.inherited_by(:crew), legs[1].split.new) == (by_crew, new)
+  expect legs.map(leg => leg.flight.crew[..]) == crews
+}
+
+test "TBA is no aircraft, but TBC and TBD are airports" {
+  text = """
+    {headings},from,to
+    A,TBA,X,2027-03-01 08:00,09:00,09:00,10:00,EDI,LHR
+    B,M,Y,2027-03-01 09:30,10:30,10:30,11:30,TBC,TBD
+    """
+  expect problems_in(text) == ["2: It has no aircraft."]
+  expect read_sheet(text).flights.map(it => "{it.number} {it.from} {it.to}") == ["B TBC TBD"]
 }
