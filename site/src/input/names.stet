@@ -14,6 +14,8 @@ pub fn standard_spelling(written: Str) -> Text {
 // Returns none for a dash or another mark for nothing, which would connect all the flights that
 // have it.
 pub fn read_name(written: Str) -> Text? {
+  claim if result is some(it) { it is not "" | "N/A" | "#N/A" | "NULL" }
+
   name = standard_spelling(written)
   if name is "N/A" | "#N/A" | "NULL" { return none }
   for letter in name.chars {

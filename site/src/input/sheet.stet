@@ -4,6 +4,7 @@ import time
 import unicode
 import ../rules/flight { Flight, Minute, Times }
 import ../rules/period { day }
+import ../rules/week { Turns, Week }
 import ./columns { Column, column_headed }
 import ./names { read_name, standard_spelling }
 import ./stray_quotes { headings_hide_rows, hides_rows }
@@ -32,6 +33,7 @@ pub fn read_sheet(text: Str) -> Sheet {
   }
 
   claim has_no_repeats(result.flights)
+  claim every flight in result.flights { has_no_marks(flight) }
 
   grid = read_grid(text) catch failure {
     problem = match failure {
@@ -73,6 +75,24 @@ spec fn accounts_for(grid: Grid, sheet: Sheet) -> Bool {
 
 spec fn has_no_repeats(flights: [Flight]) -> Bool {
   flights.all_distinct(it => (it.number, it.aircraft, it.planned.departure))
+}
+
+spec fn has_no_marks(flight: Flight) -> Bool {
+  not names_nothing(flight.aircraft) and (flight.crew == "" or not names_nothing(flight.crew))
+}
+
+spec fn names_nothing(name: Str) -> Bool {
+  name is "" | "N/A" | "#N/A" | "NULL" | "TBD" | "TBA" | "TBC"
+}
+
+// Whatever is pasted, a mark for no aircraft or no crew never connects two flights.
+pub proof fn no_mark_connects_flights(text: Str, turns: Turns) {
+  claim if read_sheet(text) returns sheet and Week(sheet.flights, turns) returns week {
+    every leg in week.legs {
+      (leg.plane is none or not names_nothing(leg.flight.aircraft))
+        and (leg.crew is none or not names_nothing(leg.flight.crew))
+    }
+  }
 }
 
 spec fn is_listed(line: Int, problems: [Problem]) -> Bool {
@@ -174,7 +194,7 @@ fn cells_of(texts: [Text], columns: [Column?]) -> Cells {
 }
 
 fn read_row(written: WrittenRow, columns: [Column?]) -> Row {
-  claim if succeeds { result.line == written.line }
+  claim if succeeds { result.line == written.line and has_no_marks(result.flight) }
 
   cells = cells_of(written.cells, columns)
   (due_out, due_in) = (time_in(cells, :planned_departure), time_in(cells, :planned_arrival))

@@ -300,3 +300,57 @@ test "TBA is no aircraft, but TBC and TBD are airports" {
   expect problems_in(text) == ["2: It has no aircraft."]
   expect read_sheet(text).flights.map(it => "{it.number} {it.from} {it.to}") == ["B TBC TBD"]
 }
+
+fn capitalized(word: Str, capitals: u8) -> Text {
+  List
+    .filled_by(word.size, at => {
+      letter = word[at..at + 1]
+      if (capitals >> at) & 1 == 1 { letter.upper_ascii() } else { letter.lower_ascii() }
+    })
+    .join("")
+}
+
+table Mark | written: Str {
+  dash     | "-"
+  n_a      | "N/A"
+  no_value | "#N/A"
+  null     | "NULL"
+  tbd      | "TBD"
+  tba      | "TBA"
+  tbc      | "TBC"
+}
+
+type Entry = name(Bool) | mark(Mark, u8)
+
+// Returns a cell, and the same cell with any mark for nothing rubbed out.
+fn cell_and_blank(entry: Entry) -> (Text, Text) {
+  match entry {
+    :name(true) => ("TBD1", "TBD1")
+    :name(false) => ("TBA 2", "TBA 2")
+    :mark(mark, capitals) => (capitalized(mark.written, capitals), "")
+  }
+}
+
+test "a mark for no aircraft or no crew is as good as a blank, and a name that has one in it isn't" (
+  drawn: List<(Entry, Entry)>,
+) {
+  var marked = "{headings}", blanked = "{headings}"
+  for at, (aircraft, crew) in drawn {
+    (by_plane, by_crew) = (cell_and_blank(aircraft), cell_and_blank(crew))
+    times = "2027-03-01 {at % 20}:00,{at % 20}:30,{at % 20}:20,{at % 20}:50"
+    marked += "\nF{at},{by_plane.0},{by_crew.0},{times}"
+    blanked += "\nF{at},{by_plane.1},{by_crew.1},{times}"
+  }
+
+  sheet = read_sheet(marked)
+  expect sheet == read_sheet(blanked)
+  expect sheet.flights.size == drawn.count(it => it.0 is :name(_))
+  expect sheet.flights.count(it => it.crew != "") == drawn.count(it => it is (:name(_), :name(_)))
+}
+
+test "an airport or a flight's number may be TBD, TBA or TBC" (capitals: u8) {
+  word = each("TBD", "TBA", "TBC")
+  cell = capitalized(word, capitals)
+  sheet = read_sheet("{headings},from,to\n{good_row.replace("F1", cell)},{cell},{cell}")
+  expect sheet.flights.map(it => "{it.number} {it.from} {it.to}") == ["{word} {word} {word}"]
+}
