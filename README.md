@@ -30,6 +30,7 @@ These are proved for any flights and turn times, whenever the calculation return
 - When both the plane and the crew arrive late, the inherited minutes are counted once, and credited to whichever was ready last. A tie goes to the plane.
 - No flight inherits delay from a later one. The flight that it inherits from, and each one that its minutes started on, was planned to leave before it and had landed by the time it left.
 - A flight's plane, and its crew if it has one, is connected to the last flight that it left on, just when that one is earlier in this sense. Its lateness is that flight's, and it's ready after its own turn time, or the planned turn if that's shorter.
+- No two flights are connected by an aircraft or a crew that's read as blank, N/A, #N/A, NULL, TBD, TBA or TBC.
 - A flight inherits its wait for the credited plane or crew, but never more than its own delay, or than that one arrived late.
 - The absorbed minutes are the worse late arrival, less the most that either one's lateness held the flight up. Minutes are only called absorbed if a plane or crew landed that much later than it kept the flight waiting.
 - Inherited minutes are traced only to the flight's ancestors, and the shares add up to them. Each origin has one share, which is no more than it lost itself, and less than a minute from its exact proportion of the previous flight's lateness.
@@ -42,7 +43,7 @@ These are proved for any flights and turn times, whenever the calculation return
 The proofs begin with a sheet's rows, and end with the values that the views are given. These are only tested:
 
 - Cutting the text into rows, with their line numbers, and choosing which rows to leave out. Generated sheets check both, row by row.
-- Reading headings, cells and times, telling which names are the same, saving, the download, and the invented weeks.
+- Reading headings, cells and times, telling which names are the same, saving, the download, and the invented weeks. Generated sheets check that a mark for no aircraft or no crew, such as a dash or tbd, reads just as a blank does, however it's capitalized.
 - Pointing out departures and connections that look wrong. Generated weeks check that each flight that left more than 60 minutes early is pointed out for it once, and no other is. They also check that each connection that wasn't made is pointed out, as is each flight whose wait for a plane or crew counts as new.
 - Handing the open flights, turn times, period and chosen flight to the calculation, and all that the page draws. Page tests compare its figures, bars and lines with mornings that were worked out by hand, and try a week of 10,000 flights. Zooming with Ctrl and the wheel has no test, since a test's wheel comes without the Ctrl.
 - That the calculation returns. It checks as it runs that no number overflows and that each position is in the week, and would stop if either failed.
@@ -55,7 +56,7 @@ The proofs begin with a sheet's rows, and end with the values that the views are
 - A night on the ground absorbs delay as any other ground time does.
 - A period is whole hours, and a flight belongs to the hour in which it was due to leave.
 - A flight has one crew, or none. Two flights of a plane or crew that overlap, or were flown out of their planned order, pass on nothing, and the page points them out.
-- Flight numbers, aircraft, crews and airports are shown in capitals. Case, extra spaces and invisible characters don't tell two apart, but accents and punctuation do. An aircraft, crew or airport counts as blank if it has no letter or digit, or is N/A, #N/A or NULL.
+- Flight numbers, aircraft, crews and airports are shown in capitals. Case, extra spaces and invisible characters don't tell two apart, but accents and punctuation do. An aircraft, crew or airport counts as blank if it has no letter or digit, or is N/A, #N/A or NULL. So does an aircraft or a crew that's just TBD, TBA or TBC, though an airport or a flight number may be any of those three. A row with no aircraft is left out and listed.
 - Dates are written as 2027-01-05, since 05/01/2027 could be either of two days. Times are all on one clock, or all have offsets and are shown in UTC. A time with no date is from 3 hours before to under 21 hours after the one it follows.
 - A row is left out, and listed, if it's canceled, repeated, unreadable or over 31 days from the middle of the rest. Blank rows are skipped.
 - A whole sheet is refused, with the line and the reason, if its headings won't do or it isn't valid CSV. So is one in which stray quotes, such as two ditto marks, make one cell of several rows. A cell of several lines is taken for that if it would split into six or more with two times among them, if its row is too long, or if it's among headings that have two times. Any other is taken as written.

@@ -24,3 +24,10 @@ pub fn read_name(written: Str) -> Text? {
 
   none
 }
+
+// Also returns none for an aircraft or a crew that's still to be decided. An airport's code may be
+// the same three letters.
+pub fn read_assignment(written: Str) -> Text? {
+  name = try read_name(written)
+  if name is "TBD" | "TBA" | "TBC" { none } else { name }
+}

@@ -6,7 +6,7 @@ import ../rules/flight { Flight, Minute, Times }
 import ../rules/period { day }
 import ../rules/week { Turns, Week }
 import ./columns { Column, column_headed }
-import ./names { read_name, standard_spelling }
+import ./names { read_assignment, read_name, standard_spelling }
 import ./stray_quotes { headings_hide_rows, hides_rows }
 import ./written_time { WrittenTime, read_time }
 
@@ -217,8 +217,8 @@ fn read_row(written: WrittenRow, columns: [Column?]) -> Row {
   planned = times("planned", due_out.on(date), due_in)
   flight = Flight {
     number: standard_spelling(needed(cells, :flight)),
-    aircraft: name_in(cells, :aircraft) else fail lacks(:aircraft),
-    crew: name_in(cells, :crew) else "",
+    aircraft: assignment_in(cells, :aircraft) else fail lacks(:aircraft),
+    crew: assignment_in(cells, :crew) else "",
     from: name_in(cells, :from) else "",
     to: name_in(cells, :to) else "",
     planned,
@@ -234,6 +234,8 @@ fn needed(cells: Cells, column: Column) -> Text { cells.get(column) else fail la
 fn lacks(column: Column) -> Unreadable { Unreadable { why: "It has no {column.label()}." } }
 
 fn name_in(cells: Cells, column: Column) -> Text? { read_name(try cells.get(column)) }
+
+fn assignment_in(cells: Cells, column: Column) -> Text? { read_assignment(try cells.get(column)) }
 
 fn time_in(cells: Cells, column: Column) -> WrittenTime {
   text = needed(cells, column)
