@@ -1,5 +1,5 @@
-import test_tabs { css }
-import ./steps { brush_hours, open_example }
+import test_tabs { css, open_tab }
+import ./steps { brush_hours, headings, open_example, paste_field }
 
 with test_tabs
 
@@ -27,4 +27,24 @@ test "the download has every flight with its results, whatever is brushed" {
   expect text.lines()[1..].map(line => line[..3]).join(" ") == "XY2 XY1 XY4 XY3 XY5 XY6"
   expect text.lines()[3]
     == `XY4,G-TWO,ANN,LCY,DUB,2027-01-05 07:50,2027-01-05 08:50,2027-01-05 08:25,2027-01-05 09:25,,35,35,0,25,crew,"XY1, Tue 5 06:00"`
+}
+
+test "the download of a note of two lines opens again, with the note on one" {
+  cells = "{headings},note\nA,N,X,2027-03-01 08:00,09:00,08:10,09:10,".replace(",", "\t")
+  tab = open_tab("/")
+  tab.click("Paste flights")
+  tab.paste(paste_field, "{cells}\"Held for passengers from\n101, 204, 315, 422, 530\"")
+  tab.click("Trace the delays")
+  tab.click("Table")
+  tab.click("Download all as CSV")
+
+  tab.add_file("knock-on.csv", "text/csv", tab.downloads()[0].text().bytes)
+  tab.click("Paste flights")
+  tab.drop_files(css(".paste-zone"), ["knock-on.csv"])
+  expect tab.texts(css(".problems li")).is_empty()
+  expect tab.value(paste_field).contains("absorbed")
+  tab.click("Trace the delays")
+  expect tab.texts(css(".summary dd")) == ["0", "0", "10", "0"]
+  expect tab.texts(css(".trace header .badge"))
+    == ["Held for passengers from 101, 204, 315, 422, 530"]
 }
