@@ -1,6 +1,8 @@
+import unicode
 import ./input/invented { invent_week }
 import ./input/sheet { Sheet, read_sheet }
-import ./rules/examples { morning }
+import ./rules/examples { hop, morning }
+import ./rules/flight { Flight }
 import ./rules/week { Turns }
 
 test "a saved report reads back as the same flights, and holds no formula" (is_utc: Bool) {
@@ -23,4 +25,54 @@ test "each result is saved under its own heading" {
     "A220|45|45|0|30|plane|A100, Thu 1 01:40",
     "B300|8|0|8|35||",
   ]
+}
+
+// What a note may have in it that could be taken for the sheet's own layout, or for a formula.
+table Piece  | written: Str                | saved: Str {
+  lf         | "\n"                        | " "
+  cr         | "\rx"                       | " x"
+  cr_lf      | "\r\n"                      | " "
+  cr_cr_lf   | "\r\r\n"                    | "  "
+  lf_cr      | "\n\rx"                     | "  x"
+  numbers    | "101, 204, 315, 422, 530"   | "101, 204, 315, 422, 530"
+  row        | "F,A,06:00,0700,06:10,0710" | "F,A,06:00,0700,06:10,0710"
+  comma      | ","                         | ","
+  semicolons | ";a;b;"                     | ";a;b;"
+  tabs       | "\ta\tb\t"                  | "\ta\tb\t"
+  bar        | "|"                         | "|"
+  quote      | `"`                         | `"`
+  apostrophe | "'"                         | "'"
+  backslash  | `\`                         | `\`
+  formula    | "=1"                        | "=1"
+  minus      | "-"                         | "-"
+  space      | " "                         | " "
+}
+
+// Returns the notes that a download of flights with these notes opens with. The reader trims a
+// note, so space at its ends doesn't count.
+fn reopened(notes: [Text]) -> List<Text> {
+  flights = List.filled_by(notes.size, at => Flight { ..hop("A", "X", 90 * at), note: notes[at] })
+  sheet = read_sheet(to_csv(Week(flights, Turns {}), false))
+  expect sheet.problems == []
+  expect sheet.flights.map(it => Flight { ..it, note: "" })
+    == flights.map(it => Flight { ..it, note: "" })
+  sheet.flights.map(it => "{unicode.trim(it.note)}")
+}
+
+test "a download opens again whatever its notes are, with a space for each line break" (
+  drawn: List<List<Piece>>,
+) {
+  notes = drawn.map(pieces => pieces.map(it => it.written).join(""))
+  expect reopened(notes)
+    == drawn.map(pieces => "{unicode.trim(pieces.map(it => it.saved).join(""))}")
+}
+
+// The separator is guessed from the first twenty rows, so a note that's in all of them could sway
+// it.
+test "no text gets a download refused, even as the note of every row" (
+  pieces: List<Piece>,
+  text: Text,
+) {
+  note = "{pieces.map(it => it.written).join("")}{text}"
+  expect reopened(List.filled(each(1, 25), note)).all(it => not it.has('\n') and not it.has('\r'))
 }
