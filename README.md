@@ -43,7 +43,7 @@ These are proved for any flights and turn times, whenever the calculation return
 The proofs begin with a sheet's rows, and end with the values that the views are given. These are only tested:
 
 - Cutting the text into rows, with their line numbers, and choosing which rows to leave out. Generated sheets check both, row by row.
-- Reading headings, cells and times, telling which names are the same, saving, the download, and the invented weeks. Generated sheets check that a mark for no aircraft or no crew, such as a dash or tbd, reads just as a blank does, however it's capitalized.
+- Reading headings, cells and times, telling which names are the same, saving, the download, and the invented weeks. Generated sheets check that a mark for no aircraft or no crew, such as a dash or tbd, reads just as a blank does, however it's capitalized. Generated notes check that none gets the download refused.
 - Pointing out departures and connections that look wrong. Generated weeks check that each flight that left more than 60 minutes early is pointed out for it once, and no other is. They also check that each connection that wasn't made is pointed out, as is each flight whose wait for a plane or crew counts as new.
 - Handing the open flights, turn times, period and chosen flight to the calculation, and all that the page draws. Page tests compare its figures, bars and lines with mornings that were worked out by hand, and try a week of 10,000 flights. Zooming with Ctrl and the wheel has no test, since a test's wheel comes without the Ctrl.
 - That the calculation returns. It checks as it runs that no number overflows and that each position is in the week, and would stop if either failed.
@@ -60,6 +60,7 @@ The proofs begin with a sheet's rows, and end with the values that the views are
 - Dates are written as 2027-01-05, since 05/01/2027 could be either of two days. Times are all on one clock, or all have offsets and are shown in UTC. A time with no date is from 3 hours before to under 21 hours after the one it follows.
 - A row is left out, and listed, if it's canceled, repeated, unreadable or over 31 days from the middle of the rest. Blank rows are skipped.
 - A whole sheet is refused, with the line and the reason, if its headings won't do or it isn't valid CSV. So is one in which stray quotes, such as two ditto marks, make one cell of several rows. A cell of several lines is taken for that if it would split into six or more with two times among them, if its row is too long, or if it's among headings that have two times. Any other is taken as written.
+- The download has a space for each line break in a note (LF, CR or CR LF), so that it can be opened here again. The page keeps the note as it was pasted.
 
 ## The code
 

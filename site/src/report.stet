@@ -72,7 +72,7 @@ fn headed_cells(week: Week, leg: Leg, is_utc: Bool) -> List<(Text, Text)> {
     ("planned arrival", stamp(flight.planned.arrival, is_utc)),
     ("actual departure", stamp(flight.actual.departure, is_utc)),
     ("actual arrival", stamp(flight.actual.arrival, is_utc)),
-    ("note", flight.note),
+    ("note", on_one_line(flight.note)),
     ("delay", "{flight.delay()}"),
     ("inherited", "{leg.split.inherited}"),
     ("new", "{leg.split.new}"),
@@ -80,6 +80,11 @@ fn headed_cells(week: Week, leg: Leg, is_utc: Bool) -> List<(Text, Text)> {
     ("inherited via", leg.split.source?.resource.name else ""),
     ("inherited from", leg.parent().map(parent => words.name(week.legs[parent].flight)) else ""),
   ]
+}
+
+// A cell of several lines may be taken for rows between stray quotes, and get the file refused.
+fn on_one_line(note: Str) -> Text {
+  note.replace("\r\n", " ").replace("\r", " ").replace("\n", " ")
 }
 
 fn stamp(at: Minute, is_utc: Bool) -> Text {

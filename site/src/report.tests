@@ -48,31 +48,42 @@ table Piece  | written: Str                | saved: Str {
   space      | " "                         | " "
 }
 
-// Returns the notes that a download of flights with these notes opens with. The reader trims a
-// note, so space at its ends doesn't count.
-fn reopened(notes: [Text]) -> List<Text> {
+// Downloads flights that have these notes, and checks that they open again. Returns each note as
+// it's written in the file, and as it's read back.
+fn download_and_open(notes: [Text]) -> List<(Text, Text)> {
   flights = List.filled_by(notes.size, at => Flight { ..hop("A", "X", 90 * at), note: notes[at] })
-  sheet = read_sheet(to_csv(Week(flights, Turns {}), false))
+  text = to_csv(Week(flights, Turns {}), false)
+  (rows, sheet) = (csv.rows(text, ','), read_sheet(text))
   expect sheet.problems == []
   expect sheet.flights.map(it => Flight { ..it, note: "" })
     == flights.map(it => Flight { ..it, note: "" })
-  sheet.flights.map(it => "{unicode.trim(it.note)}")
+  List.filled_by(notes.size, at => (csv.unescape_formula(rows[at + 1][9]), sheet.flights[at].note))
 }
 
 test "a download opens again whatever its notes are, with a space for each line break" (
   drawn: List<List<Piece>>,
 ) {
   notes = drawn.map(pieces => pieces.map(it => it.written).join(""))
-  expect reopened(notes)
-    == drawn.map(pieces => "{unicode.trim(pieces.map(it => it.saved).join(""))}")
+  for at, (in_file, read) in download_and_open(notes) {
+    expect in_file == drawn[at].map(it => it.saved).join("")
+
+    // The reader trims a cell before it looks for a spreadsheet's ' marks, and so may misjudge one
+    // in a note that has space at an end.
+    if in_file == unicode.trim(in_file) {
+      expect read == in_file
+    } else {
+      expect unicode.trim(read.replace("'", "")) == unicode.trim(in_file.replace("'", ""))
+    }
+  }
 }
 
-// The separator is guessed from the first twenty rows, so a note that's in all of them could sway
-// it.
+// The separator is guessed from the first twenty rows, which a note in each of them could sway.
 test "no text gets a download refused, even as the note of every row" (
   pieces: List<Piece>,
   text: Text,
 ) {
   note = "{pieces.map(it => it.written).join("")}{text}"
-  expect reopened(List.filled(each(1, 25), note)).all(it => not it.has('\n') and not it.has('\r'))
+  for (in_file, _) in download_and_open(List.filled(each(1, 25), note)) {
+    expect not in_file.has('\n') and not in_file.has('\r')
+  }
 }
