@@ -59,7 +59,7 @@ The proofs begin with a sheet's rows, and end with the values that the views are
 - Flight numbers, aircraft, crews and airports are shown in capitals. Case, extra spaces and invisible characters don't tell two apart, but accents and punctuation do. An aircraft, crew or airport counts as blank if it has no letter or digit, or is N/A, #N/A or NULL. So does an aircraft or a crew that's just TBD, TBA or TBC, though an airport or a flight number may be any of those three. A row with no aircraft is left out and listed.
 - Dates are written as 2027-01-05, since 05/01/2027 could be either of two days. Times are all on one clock, or all have offsets and are shown in UTC. A time with no date is from 3 hours before to under 21 hours after the one it follows.
 - A row is left out, and listed, if it's canceled, repeated, unreadable or over 31 days from the middle of the rest. Blank rows are skipped.
-- A whole sheet is refused, with the line and the reason, if its headings won't do or it isn't valid CSV. So is one in which stray quotes, such as two ditto marks, make one cell of several rows. A cell of several lines is taken for that if it would split into six or more with two times among them, if its row is too long, or if it's among headings that have two times. Any other is taken as written.
+- A whole sheet is refused, with the line and the reason, if its headings won't do or it isn't valid CSV. So is one in which stray quotes, such as two ditto marks, make one cell of several rows. A cell of several lines is taken for that if it would split into six or more with two times among them, if its row is too long, or if it's among headings that have two times. Any other is taken as written. A real note can look like that, and a refusal is better than lost rows, so the message says to put the note on one line.
 - The download has a space for each line break in a note (LF, CR or CR LF), so that it can be opened here again. The page keeps the note as it was pasted.
 
 ## The code

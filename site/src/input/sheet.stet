@@ -162,7 +162,10 @@ fn next_filled_row(edit reader: csv.Reader) -> Bool {
 }
 
 fn quote_runs_on(line: Size) -> Problem {
-  Problem { line, message: "A quote here runs on into other rows, and would hide them." }
+  Problem {
+    line,
+    message: "A quote here runs on into other rows, and would hide them. If it's a note of several lines, put the note on one line.",
+  }
 }
 
 fn read_headings(headings: [Text]) -> List<Column?> {

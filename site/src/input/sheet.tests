@@ -5,6 +5,8 @@ const headings =
 
 const good_row = "F1,A,X,1970-01-01 06:00,07:00,06:10,07:05"
 
+const runs_on = "A quote here runs on into other rows, and would hide them. If it's a note of several lines, put the note on one line."
+
 fn problems_in(text: Str) -> List<Text> {
   read_sheet(text).problems.map(it => "{it.line}: {it.message}")
 }
@@ -91,7 +93,7 @@ test "rows can't vanish between two ditto marks" {
     "{headings}\n{good_row}\nF2,B,\",1970-01-01 08:00,09:00,,\nF3,C,\",{times}",
   )
   written = text.replace(",", each(",", "\t")).replace("\n", each("\n", "\r\n", "\r"))
-  expect problems_in(written) == ["3: A quote here runs on into other rows, and would hide them."]
+  expect problems_in(written) == ["3: {runs_on}"]
 }
 
 test "nor after a quote in the headings, or one that's closed in an earlier column" {
@@ -100,7 +102,7 @@ test "nor after a quote in the headings, or one that's closed in an earlier colu
     ("{headings},\"note\n{good_row},Snow 5\"\nF2,B,X,{times},", 1),
     ("{headings},note\n{good_row},Fog\nF2,B,X,{times},\"\nF3,\",X,{times},", 3),
   )
-  expect problems_in(text) == ["{line}: A quote here runs on into other rows, and would hide them."]
+  expect problems_in(text) == ["{line}: {runs_on}"]
 }
 
 test "wherever a quote opens and a later row closes it, the sheet is refused at the first" (
@@ -133,6 +135,13 @@ test "a quoted note can have several lines, with commas and times in them" {
   note = each("Fog, ice,\nwind, snow, hail, rain", "Slots:\n06:05, 06:10", "a,b,c,d,06:05,06:10")
   sheet = read_sheet("{headings},note\n{good_row},\"{note}\"")
   expect sheet.flights.map(it => it.note) == [note] and sheet.problems.is_empty()
+}
+
+test "a note of two lines that lists numbers is kept between tabs, and refused between commas" {
+  note = "Held for passengers from\n101, 204, 315, 422, 530"
+  cells = "{headings},note\nA,N,X,2027-03-01 08:00,09:00,08:10,09:10,"
+  expect read_sheet("{cells.replace(",", "\t")}\"{note}\"").flights.map(it => it.note[..]) == [note]
+  expect problems_in("{cells}\"{note}\"") == ["2: {runs_on}"]
 }
 
 test "no text makes the reader panic" (text: Text) {
