@@ -7,7 +7,7 @@ pub data Share { origin: Size, minutes: Int } where minutes >= 0
 // rounding is carried to the next, and a share that's left with nothing is dropped.
 pub fn shrink(shares: [Share], kept: Int) -> List<Share> {
   proved require 0 < kept <= shares.sum(it => it.minutes)
-  proved require has_each_origin_once(shares)
+  proved require has_each_origin_once(shares) and are_oldest_first(shares)
   claim result.sum(it => it.minutes) == kept
   claim every part in result {
     any share in shares {
@@ -15,11 +15,20 @@ pub fn shrink(shares: [Share], kept: Int) -> List<Share> {
     }
   }
 
-  claim has_each_origin_once(result)
+  claim has_each_origin_once(result) and are_oldest_first(result)
   claim every origin: Size {
     is_in_proportion(
       owed_to(origin, result),
       owed_to(origin, shares),
+      kept,
+      shares.sum(it => it.minutes),
+    )
+  }
+
+  claim every newest: Size {
+    is_nearest(
+      owed_up_to(newest, result),
+      owed_up_to(newest, shares),
       kept,
       shares.sum(it => it.minutes),
     )
@@ -59,9 +68,25 @@ pub spec fn owed_to(origin: Int, shares: [Share]) -> Int {
   shares.sum(share => if share.origin == origin { share.minutes } else { 0 })
 }
 
+// The minutes that started on the flight at `newest`, or on any before it.
+pub spec fn owed_up_to(newest: Int, shares: [Share]) -> Int {
+  shares.sum(share => if share.origin <= newest { share.minutes } else { 0 })
+}
+
+pub spec fn are_oldest_first(shares: [Share]) -> Bool {
+  every later in 0..shares.size {
+    every earlier in 0..later { shares[earlier].origin < shares[later].origin }
+  }
+}
+
 pub spec fn has_each_origin_once(shares: [Share]) -> Bool { shares.all_distinct(it => it.origin) }
 
 // Whether `part` is less than a minute from `minutes * kept / whole`, taken exactly.
 pub spec fn is_in_proportion(part: Int, minutes: Int, kept: Int, whole: Int) -> Bool {
   -whole < part * whole - minutes * kept < whole
+}
+
+// Whether `part` is the whole minute that's nearest to `minutes * kept / whole`. A half goes up.
+pub spec fn is_nearest(part: Int, minutes: Int, kept: Int, whole: Int) -> Bool {
+  -whole < 2 * (part * whole - minutes * kept) <= whole
 }

@@ -1,7 +1,10 @@
 // Follows every plane and crew through the week, and traces each delay to where it started.
 import json { Json }
 import ./flight { Flight }
-import ./shares { Share, has_each_origin_once, is_in_proportion, owed_to, shrink }
+import ./shares {
+  Share, are_oldest_first, has_each_origin_once, is_in_proportion, is_nearest, owed_to, owed_up_to,
+  shrink,
+}
 import ./split { Inbound, Resource, Split, inbound, is_fair, landed_late, ready_at, split }
 
 pub type TurnMinutes = Int where 0 <= it <= 600, "Enter from 0 to 600 minutes."
@@ -21,7 +24,7 @@ pub type Leg {
 }
   claim is_fair(@split, @flight, @plane, @crew)
   claim @shares.sum(it => it.minutes) == @split.inherited
-  claim has_each_origin_once(@shares)
+  claim has_each_origin_once(@shares) and are_oldest_first(@shares)
 
 // The position of the flight that this one inherited its delay from.
 pub fn Leg.parent(self) -> Size? { @split.source?.leg }
@@ -109,7 +112,19 @@ spec fn are_parts_of(parent: Leg, parent_at: Int, shares: [Share], inherited: In
   }
 
   whole = parent.split.inherited + original_delay(parent)
-  have_come_down and every origin: Size {
+
+  // Wherever the origins are divided into older and newer, rounding moves at most half a minute.
+  favors_no_age = every newest: Size {
+    own = if parent_at <= newest { original_delay(parent) } else { 0 }
+    is_nearest(
+      owed_up_to(newest, shares),
+      owed_up_to(newest, parent.shares) + own,
+      inherited,
+      whole,
+    )
+  }
+
+  have_come_down and favors_no_age and every origin: Size {
     carried = if origin == parent_at {
       original_delay(parent)
     } else {
