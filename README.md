@@ -34,6 +34,7 @@ These are proved for any flights and turn times, whenever the calculation return
 - A flight inherits its wait for the credited plane or crew, but never more than its own delay, or than that one arrived late.
 - The absorbed minutes are the worse late arrival, less the most that either one's lateness held the flight up. Minutes are only called absorbed if a plane or crew landed that much later than it kept the flight waiting.
 - Inherited minutes are traced only to the flight's ancestors, and the shares add up to them. Each origin has one share, which is no more than it lost itself, and less than a minute from its exact proportion of the previous flight's lateness.
+- When shares shrink, the origins are taken from oldest to newest, and the running total of their exact shares is rounded to the nearest minute, with a half going up. Each origin gets what it adds to that rounded total.
 - The flights that are picked to be lit are just the chosen one, its ancestors and its descendants. They include each flight that its minutes are traced to, and each whose minutes are traced to it.
 - The ranking lists, once each and in order of total minutes, just the delays that started in the period and cost a minute, or just those that were felt in it. Each has its own new minutes, those traced to it, and the number of flights that those fell on. The totals that were felt in a period add up to that period's delay, as do the whole week's either way.
 - A period's summary, and each hour's totals, add up just the flights that were due to leave then.

@@ -3,8 +3,9 @@
 // `origin` is the position in the week of the flight on which these minutes were first lost.
 pub data Share { origin: Size, minutes: Int } where minutes >= 0
 
-// Shrinks the shares in proportion, to whole minutes that add up to `kept`. What one share loses by
-// rounding is carried to the next, and a share that's left with nothing is dropped.
+// Shrinks the shares in proportion, to whole minutes that add up to `kept`. Their running total is
+// rounded to the nearest minute, and each gets what it adds to that. One that adds nothing is
+// dropped.
 pub fn shrink(shares: [Share], kept: Int) -> List<Share> {
   proved require 0 < kept <= shares.sum(it => it.minutes)
   proved require has_each_origin_once(shares) and are_oldest_first(shares)
@@ -35,20 +36,26 @@ pub fn shrink(shares: [Share], kept: Int) -> List<Share> {
   }
 
   whole = shares.sum(it => it.minutes)
-  var parts = List<Share>(), carry = 0
+
+  // Starting with half a minute in hand makes the divisions round to the nearest, and not down.
+  var parts = List<Share>(), carry = whole / 2
   for at, share in shares {
     invariant 0 <= carry < whole
     invariant parts.sum(it => it.minutes) * whole + carry
-      == kept * shares[..at].sum(it => it.minutes)
+      == kept * shares[..at].sum(it => it.minutes) + whole / 2
     invariant every part in parts {
       any share in shares[..at] {
         share.origin == part.origin and 0 < part.minutes <= share.minutes
       }
     }
 
-    invariant has_each_origin_once(parts)
+    invariant has_each_origin_once(parts) and are_oldest_first(parts)
     invariant every origin: Size {
       is_in_proportion(owed_to(origin, parts), owed_to(origin, shares[..at]), kept, whole)
+    }
+
+    invariant every newest: Size {
+      is_nearest(owed_up_to(newest, parts), owed_up_to(newest, shares[..at]), kept, whole)
     }
 
     prove owed_to(share.origin, shares[..at]) == 0

@@ -4,7 +4,7 @@ fn numbered(minutes: [Int]) -> List<Share> {
 
 expect shrink(numbered([30, 20]), 25) == numbered([15, 10])
 expect shrink(numbered([30, 20]), 50) == numbered([30, 20])
-expect shrink(numbered([1, 1, 1, 0]), 1) == [Share { origin: 2, minutes: 1 }]
+expect shrink(numbered([1, 1, 1, 0]), 1) == [Share { origin: 1, minutes: 1 }]
 
 test "each share is within a minute of its exact proportion" (minutes: List<u8>, wanted: u16) {
   shares = numbered(minutes.map(it => Int(it)))
