@@ -7,14 +7,6 @@ A week of flights in aircraft lanes, with each late departure traced back throug
     stet prove
     stet release        # writes the site to site/dist
 
-## Questions for the owner
-
-1. **Who is blamed when a flight waits for a plane or crew that wasn't due in yet,** as after a swap? Say that the crew is 50 minutes late, the plane is 5 late and ready last, and the flight leaves 60 late. The brief credits the plane, and no flight is blamed for more than it lost, so 5 are inherited and 55 are new. The page points such flights out. Crediting the crew with 50 would rank them better, but would be an exception to the brief.
-2. **Should a very early departure be pointed out?** With no date on the actual time, a delay of 22 hours reads as 2 hours early, and so as none. A departure after midnight that's given the day before's date is early too. A limit, such as an hour, would catch both.
-3. **Should a flight that has left and not landed count?** It's left out and listed, so its delay isn't in the totals.
-4. **Do words such as TBD mean no crew?** They could be initials, so all the flights that have one share a crew.
-5. **Is refusing a sheet better than risking lost rows?** A real note of several lines that lists numbers, such as 101, 205, 310, 412, 530, looks like rows between stray quotes, and its CSV is refused, even if it was downloaded from here. The page could warn instead.
-
 ## Using it
 
 - It opens on an invented week. **Paste flights** takes your own, as CSV, spreadsheet cells or a file, and has an example of the columns. The sheet that was traced last, in any tab, is kept in this browser, which asks before you leave a tab that has any other.
@@ -51,7 +43,8 @@ The proofs begin with a sheet's rows, and end with the values that the views are
 
 ## What the brief left open
 
-- **Ready** is 30 minutes after arrival for a plane and 25 for a crew, which **Turn times** changes. If the timetable planned a shorter turn, that's used, so an arrival that's on time is never blamed. A plane or crew that was due in after the flight was due out is ready when it lands, and any wait beyond its own lateness is new.
+- **Ready** is 30 minutes after arrival for a plane and 25 for a crew, which **Turn times** changes. If the timetable planned a shorter turn, that's used, so an arrival that's on time is never blamed.
+- After a **swap**, a plane or crew may be due in after the flight was due out, and is then ready when it lands. The late one that was ready last is still credited, and for no more than its own lateness. The rest of the wait is new, and is pointed out. So if the crew is 50 minutes late, the plane is 5 late and ready last, and the flight leaves 60 late, 5 are inherited and 55 are new.
 - An **original delay** is a flight's new minutes, and any that it lost en route. The minutes that it **caused** are departure minutes: its own, and its share of later flights'. When only part of a delay is passed on, each share shrinks in proportion, to whole minutes. A flight that only passed a delay on is lit, but isn't ranked.
 - Leaving early counts as no delay. A flight that left more than 60 minutes early is listed among the things to check, since its actual departure may be on the wrong day. With no date on that time, a delay of 23 hours or more can still go unnoticed.
 - A night on the ground absorbs delay as any other ground time does.
@@ -59,8 +52,8 @@ The proofs begin with a sheet's rows, and end with the values that the views are
 - A flight has one crew, or none. Two flights of a plane or crew that overlap, or were flown out of their planned order, pass on nothing, and the page points them out.
 - Flight numbers, aircraft, crews and airports are shown in capitals. Case, extra spaces and invisible characters don't tell two apart, but accents and punctuation do. An aircraft, crew or airport counts as blank if it has no letter or digit, or is N/A, #N/A or NULL. So does an aircraft or a crew that's just TBD, TBA or TBC, though an airport or a flight number may be any of those three. A row with no aircraft is left out and listed.
 - Dates are written as 2027-01-05, since 05/01/2027 could be either of two days. Times are all on one clock, or all have offsets and are shown in UTC. A time with no date is from 3 hours before to under 21 hours after the one it follows.
-- A row is left out, and listed, if it's canceled, repeated, unreadable or over 31 days from the middle of the rest. Blank rows are skipped.
-- A whole sheet is refused, with the line and the reason, if its headings won't do or it isn't valid CSV. So is one in which stray quotes, such as two ditto marks, make one cell of several rows. A cell of several lines is taken for that if it would split into six or more with two times among them, if its row is too long, or if it's among headings that have two times. Any other is taken as written. A real note can look like that, and a refusal is better than lost rows, so the message says to put the note on one line.
+- A row is left out, and listed, if it's canceled, repeated, unreadable or over 31 days from the middle of the rest. So is a flight that has left and not landed, whose delay is therefore in no total. Blank rows are skipped.
+- A whole sheet is refused, with the line and the reason, if its headings won't do or it isn't valid CSV. So is one in which stray quotes, such as two ditto marks, make one cell of several rows. A cell of several lines is taken for that if it would split into six or more with two times among them, if its row is too long, or if it's among headings that have two times. Any other is taken as written. A real note that lists numbers may be refused in this way, since that's better than lost rows, and the message says to put it on one line.
 - The download has a space for each line break in a note (LF, CR or CR LF), so that it can be opened here again. The page keeps the note as it was pasted.
 
 ## The code

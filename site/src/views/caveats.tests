@@ -57,6 +57,21 @@ test "a flight that left over an hour early is pointed out, and stays in the wee
   ]
 }
 
+test "after a swap, the wait beyond the credited plane's lateness is new, and is pointed out" {
+  tab = open_tab("/")
+  trace_rows(tab, [
+    "A,M,X,2027-03-01 07:35,08:35,08:25,09:25",
+    "B,N,Y,2027-03-01 08:50,09:50,08:55,09:55",
+    "C,N,X,2027-03-01 09:00,10:00,10:00,11:00",
+  ])
+  tab.click("C, Mon 1 09:00")
+  expect tab.texts(css(".trace dd")) == ["5", "0", "55", "0"]
+  tab.click("1 thing to check in your flights")
+  expect tab.texts(css(".caveats li")) == [
+    "C, Mon 1 09:00: plane N wasn't due in on B until after that, so waiting for it may count as new.",
+  ]
+}
+
 test "a saved sheet that's refused isn't said to have lost just one line" {
   tab = open_tab("/")
   tab.store(:local, "knock-on", json.encode(Settings {
