@@ -12,6 +12,8 @@ A week of flights in aircraft lanes, with each late departure traced back throug
 - It opens on an invented week. **Paste flights** takes your own, as CSV, spreadsheet cells or a file, and has an example of the columns. The sheet that was traced last, in any tab, is kept in this browser, which asks before you leave a tab that has any other.
 - **Click a flight** to light up its ancestors and descendants, and to see how its delay divides.
 - **Drag across the hourly chart** or the lanes' ruler to rank a period's original delays. *Started in this period* follows them forward, however far they go. *Felt in this period* follows the period's late departures back.
+- **Rank by flight, by reason or by airport.** A reason's or an airport's row has its own, knock-on and total minutes, the number of flights on which those started (its delays), and the number that its knock-on hit. The button above the ranking downloads all its rows as CSV, by total.
+- **Choose a reason or an airport** to trace it. The lanes light the flights on which its minutes started, those that they fell on and those that they passed through, and move to its largest delay. The hourly chart shows its part of each hour, and the panel lists its delays. It stays chosen until it leaves the ranking, the grouping changes, a flight is chosen, you stop tracing, or another week opens.
 - Drag the lanes to pan, and pinch or use the buttons to zoom. **Table** lists the flights, reaches any of them from the keyboard, and downloads the results.
 
 ## The rules
@@ -40,6 +42,15 @@ The proofs begin with a sheet's rows, and end with the values that the views are
 - Pointing out departures and connections that look wrong. Generated weeks check that each flight that left more than 60 minutes early is pointed out for it once, and no other is. They also check that each connection that wasn't made is pointed out, as is each flight whose wait for a plane or crew counts as new.
 - Handing the open flights, turn times, period and chosen flight to the calculation, and all that the page draws. Page tests compare its figures, bars and lines with mornings that were worked out by hand, and try a week of 10,000 flights. Zooming with Ctrl and the wheel has no test, since a test's wheel comes without the Ctrl.
 - That the calculation returns. It checks as it runs that no number overflows and that each position is in the week, and would stop if either failed.
+
+## Reasons and airports
+
+- A **reason** is the note of the flight on which the minutes started, at the gate or en route. Case, extra spaces, line breaks and invisible characters don't tell two apart. It's shown on one line, with one space between words, as it's written on the week's first flight to leave with it. A note that would count as blank for an airport goes under "No reason given", as does one that says just that.
+- An **airport** has the minutes that started at its gates, and those lost en route go in a row such as "En route to AMS". If a flight lost both kinds, each later flight's share divides as the two were lost. The gate's part is rounded to the nearest minute, with a half going up, and the rest is en route. With no airport, the rows are "No airport given" and "En route, no airport given".
+- Rows go by total, and one with no minutes isn't listed. Ties are in alphabetical order, letter by letter, ignoring case and accents. Of a row's delays that tie, the first to leave comes first.
+- A row's **last departure** is the last to leave of those that have any of its minutes, own or knock-on.
+- A chosen row is only dropped for leaving the ranking once a drag is let go, so it outlasts the periods that the drag passes through. The lanes then move to its largest delay again, as they do when started or felt, or the turn times, change.
+- In the download by flight, each row is one delay. A period's end is the first minute after it.
 
 ## What the brief left open
 
