@@ -44,3 +44,13 @@ pub fn Drawn.flight(self) -> Flight {
     en_route: @en_route / 4,
   )
 }
+
+table Airport | code: Str { unknown | ""; ams | "AMS"; edi | "EDI" }
+table Note | written: Str { blank | ""; dash | "-"; fog | "Fog"; loud_fog | "FOG"; bags | "bags" }
+
+// A drawn flight that also has a route and a note.
+pub data Labeled { drawn: Drawn, from: Airport, to: Airport, note: Note }
+
+pub fn Labeled.flight(self) -> Flight {
+  Flight { ..@drawn.flight(), from: @from.code, to: @to.code, note: @note.written }
+}
