@@ -1,15 +1,41 @@
 // What the analyst is looking at.
 import ./input/invented { Story }
+import ./rules/culprits { Blame, blame_airports, blame_reasons }
 import ./rules/family { Kin, kin_of }
 import ./rules/framing { frame_days, frame_flight, opening_frame, worst_origin }
+import ./rules/groups { Group, rank_groups }
 import ./rules/lanes { Lane }
 import ./rules/period { Period }
+import ./rules/portions { portions_in }
+import ./rules/ranking { Scope }
 import ./source
+
+pub table Grouping | title: Str {
+  flight | "Flight"
+  reason | "Reason"
+  airport | "Airport"
+}
 
 pub var axis = opening_frame(source.week)
 
 pub var brushed: Period? = none
 pub live period = @brushed else source.days
+
+pub var scope = Scope.started
+pub var grouping = Grouping.flight
+
+live blames: List<Blame>? = match @grouping {
+  :flight => none
+  :reason => blame_reasons(source.week)
+  :airport => blame_airports(source.week)
+}
+
+// The ranking by reason or by airport. It's empty while the ranking is by flight.
+pub live groups: List<Group> = if @blames is some(blames) {
+  rank_groups(portions_in(source.week, @period, @scope), blames)
+} else {
+  []
+}
 
 // The position of the flight that's being traced. A week opens with its worst delay lit up.
 pub var chosen = worst_origin(source.week)
@@ -66,6 +92,10 @@ pub fn zoom(scale: F64) {
 }
 
 pub fn hide_unlit_lanes(hides: Bool) { @hides_unlit_lanes = hides }
+
+pub fn set_scope(wanted: Scope) { @scope = wanted }
+
+pub fn group_by(wanted: Grouping) { @grouping = wanted }
 
 pub fn brush(wanted: Period?) { @brushed = wanted }
 

@@ -1,7 +1,8 @@
 // The chosen period's original delays, ranked by the minutes that they caused.
 import fields
 import extra/data_table { column }
-import ../focus
+import ../focus { Grouping }
+import ../rules/groups { Group }
 import ../rules/ranking { Cause, Scope, rank }
 import ../rules/week { Week }
 import ../source
@@ -9,7 +10,8 @@ import ../words
 import ./screen
 import ./trace { TraceButton }
 
-data CauseRow { leg: Int, flight: Text, detail: Text, own: Int, knock_on: Int, total: Int }
+// `at` is a flight's position in the week, or a group's in the ranking.
+data CauseRow { id: Text, at: Int, name: Text, detail: Text, own: Int, knock_on: Int, total: Int }
 CauseRow is fields.Fields
 
 table label(scope: Scope) -> Str {
@@ -22,48 +24,78 @@ table explanation(scope: Scope) -> Str {
   :felt    => "Counts only this period's minutes, wherever they started."
 }
 
+live cause_rows: List<CauseRow> = if focus.grouping == :flight {
+  rank(source.week, focus.period, focus.scope).map(cause => flight_row(cause, source.week))
+} else {
+  List.filled_by(focus.groups.size, at => group_row(focus.groups[at], at))
+}
+
 pub view Causes() {
-  var scope = Scope.started
-  live rows = rank(source.week, focus.period, @scope).map(cause => row_for(cause, source.week))
+  <section class="panel causes" aria-label="Original delays">
+    <header><h2>"Original delays, by minutes caused"</h2></header>
+    <div class="segmented" role="group" aria-label="Grouping">
+      for choice in Grouping.all {
+        <button
+          class="small"
+          aria-pressed={focus.grouping == choice}
+          on.click={focus.group_by(choice)}
+        >
+          "By {choice.name}"
+        </button>
+      }
+    </div>
+    <div class="segmented" role="group" aria-label="Which delays">
+      for choice in Scope.all {
+        <button
+          class="small"
+          aria-pressed={focus.scope == choice}
+          on.click={focus.set_scope(choice)}
+        >
+          {label(choice)}
+        </button>
+      }
+    </div>
+    <p class="hint">{explanation(focus.scope)}</p>
+    <Ranking key={focus.grouping}/>
+  </section>
+}
+
+view Ranking() {
   live columns = [
-    column("flight", "Flight", width: 152, cell_class: "wrap"),
+    column("name", focus.grouping.title, width: 152, cell_class: "wrap"),
     column("own", "Own", hidden: screen.is_narrow, width: 56),
     column("knock_on", "Knock-on", width: 96),
     column("total", "Total", width: 64),
   ]
   live table =
-    data_table.table(@rows, row => "{row.leg}", @columns, default_sort: "-total", is_paged: false)
+    data_table.table(@cause_rows, row => row.id, @columns, default_sort: "-total", is_paged: false)
 
-  <section class="panel causes" aria-label="Original delays">
-    <header><h2>"Original delays, by minutes caused"</h2></header>
-    <div class="segmented" role="group" aria-label="Which delays">
-      for choice in Scope.all {
-        <button class="small" aria-pressed={@scope == choice} on.click={@scope = choice}>
-          {label(choice)}
-        </button>
-      }
-    </div>
-    <p class="hint">{explanation(@scope)}</p>
-    <data_table.Table
-      class="ranking"
-      table={@table}
-      label="Original delays"
-      empty="None. Try a longer period."
-      cards={false}
-    >
-      view cell(row, field) {
-        match field {
-          "flight" => {
-            <TraceButton leg={row.leg} name={row.flight}/>
-            <small>{row.detail}</small>
-          }
-          "total" => <Total minutes={row.total} most={@rows.first()?.total else 1}/>
-          "own" => "{row.own.with_commas()}"
-          else => "{row.knock_on.with_commas()}"
+  <data_table.Table
+    class="ranking"
+    table={@table}
+    label="Original delays"
+    empty="None. Try a longer period."
+    cards={false}
+  >
+    view cell(row, field) {
+      match field {
+        "name" if focus.grouping == :flight => {
+          <TraceButton leg={row.at} name={row.name}/>
+          <small>{row.detail}</small>
         }
+        "name" => {
+          <b class="row-link">{row.name}</b>
+          <small>
+            if screen.is_narrow { "{row.own.with_commas()} own · " }
+            {row.detail}
+          </small>
+        }
+        "total" => <Total minutes={row.total} most={@cause_rows.first()?.total else 1}/>
+        "own" => "{row.own.with_commas()}"
+        else => "{row.knock_on.with_commas()}"
       }
-    </data_table.Table>
-  </section>
+    }
+  </data_table.Table>
 }
 
 view Total(minutes: Int, most: Int) {
@@ -71,7 +103,7 @@ view Total(minutes: Int, most: Int) {
   <div class="share" style.width="{minutes * 100 / most}%"></div>
 }
 
-fn row_for(cause: Cause, week: Week) -> CauseRow {
+fn flight_row(cause: Cause, week: Week) -> CauseRow {
   flight = week.legs[cause.origin].flight
   var details = List<Text>()
   if not flight.note.is_empty() { details.push(flight.note) }
@@ -81,11 +113,26 @@ fn row_for(cause: Cause, week: Week) -> CauseRow {
   }
 
   CauseRow {
-    leg: cause.origin,
-    flight: words.name(flight),
+    id: "{cause.origin}",
+    at: cause.origin,
+    name: words.name(flight),
     detail: details.join(" · "),
     own: cause.own,
     knock_on: cause.knock_on,
     total: cause.total(),
+  }
+}
+
+fn group_row(group: Group, at: Size) -> CauseRow {
+  (delays, hit) =
+    (group.delays.with_noun("delay", "delays"), group.flights_hit.with_noun("flight", "flights"))
+  CauseRow {
+    id: group.culprit.title(),
+    at,
+    name: group.culprit.title(),
+    detail: "{delays} · hit {hit}",
+    own: group.own,
+    knock_on: group.knock_on,
+    total: group.total(),
   }
 }

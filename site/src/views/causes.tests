@@ -1,5 +1,5 @@
 import test_tabs { BrowserTab, css, open_tab }
-import ./steps { brush_hours, open_example, trace_rows }
+import ./steps { brush_hours, open_example, open_fog, open_noted, trace_rows }
 
 with test_tabs
 
@@ -57,4 +57,80 @@ test "a cause on another day, in a lane far below, is brought into view" {
   tab.click("Trace Z1, Fri 5 10:00")
   expect tab.texts(css("[data-kin=chosen] .code")) == ["Z1"]
   expect tab.bounding_box(css("[data-kin=chosen] .bar")).overlaps(tab.bounding_box(css("#lanes")))
+}
+
+// Each row of a ranking by reason or by airport, with the counts that are under its name.
+fn groups(tab: BrowserTab) -> List<Text> {
+  (rows, counts) = (ranking(tab), tab.texts(css(".ranking small")))
+  List.filled_by(rows.size, at => "{rows[at]} | {counts[at]}")
+}
+
+test "the ranking opens by flight, and can be by reason or by airport" {
+  tab = open_fog()
+  expect tab.texts(css("[aria-label=Grouping] [aria-pressed=true]")) == ["By flight"]
+  by_flight = ranking(tab)
+  tab.click("By reason")
+  expect groups(tab) == [
+    "Fog | 70 | 95 | 165 | 2 delays · hit 2 flights",
+    "Late bags | 20 | 0 | 20 | 1 delay · hit 0 flights",
+    "No reason given | 5 | 0 | 5 | 1 delay · hit 0 flights",
+  ]
+  tab.click("By airport")
+  expect groups(tab) == [
+    "EDI | 85 | 90 | 175 | 3 delays · hit 2 flights",
+    "LHR | 10 | 5 | 15 | 1 delay · hit 1 flight",
+  ]
+  tab.click("By flight")
+  expect ranking(tab) == by_flight
+}
+
+test "reasons and airports follow the period, started or felt, and a reason keeps its spelling" {
+  tab = open_fog()
+  tab.click("By reason")
+  brush_hours(tab, 7.2, 7.8)
+  expect groups(tab) == ["Fog | 10 | 5 | 15 | 1 delay · hit 1 flight"]
+  tab.click("Felt in this period")
+  expect groups(tab) == ["Fog | 10 | 60 | 70 | 2 delays · hit 1 flight"]
+  tab.click("By airport")
+  expect groups(tab)
+    == ["EDI | 0 | 60 | 60 | 1 delay · hit 1 flight", "LHR | 10 | 0 | 10 | 1 delay · hit 0 flights"]
+  brush_hours(tab, 15.2, 15.8)
+  expect tab.is_visible("None. Try a longer period.")
+}
+
+test "minutes lost en route have their flight's reason, but aren't its airport's" {
+  (edi, ams, cdg, gate, way) = each(
+    ("EDI", "AMS", "CDG", "EDI", "En route to AMS"),
+    ("", "", "", "No airport given", "En route, no airport given"),
+  )
+  (a, b, c) = (
+    "A,N,,{edi},{ams},06:00,07:00,06:10,07:40,Slot",
+    "B,N,,{ams},{edi},07:30,08:30,08:10,09:10,Late inbound",
+    "C,N,,{edi},{cdg},09:30,10:30,09:40,10:40,",
+  )
+  tab = open_noted([a, b, c])
+  tab.click("By reason")
+  expect groups(tab) == ["Slot | 10 | 50 | 60 | 1 delay · hit 2 flights"]
+  tab.click("By airport")
+  expect groups(tab) == [
+    "{way} | 0 | 37 | 37 | 1 delay · hit 2 flights",
+    "{gate} | 10 | 13 | 23 | 1 delay · hit 2 flights",
+  ]
+}
+
+fn open_ties(first_note: Str) -> BrowserTab {
+  first = "A,N1,,,,06:00,07:00,06:10,07:10,{first_note}"
+  tab = open_noted([
+    first,
+    "B,N2,,,,06:00,07:00,06:10,07:10,bags",
+    "C,N3,,,,06:00,07:00,06:05,07:05,N/A",
+    "D,N4,,,,06:00,07:00,06:05,07:05,no reason given",
+  ])
+  tab.click("By reason")
+  tab
+}
+
+test "reasons that tie are in alphabetical order" {
+  expect ranking(open_ties("Slot"))
+    == ["bags | 10 | 0 | 10", "No reason given | 10 | 0 | 10", "Slot | 10 | 0 | 10"]
 }

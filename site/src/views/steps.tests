@@ -13,11 +13,30 @@ pub fn open_example() -> BrowserTab {
   tab
 }
 
-pub fn trace_rows(tab: BrowserTab, rows: [Str]) {
+pub fn trace_rows(tab: BrowserTab, rows: [Str], columns: Str = headings) {
   tab.click("Paste flights")
   tab.type(paste_field, "")
-  tab.paste(paste_field, "{headings}\n{rows.join("\n")}")
+  tab.paste(paste_field, "{columns}\n{rows.join("\n")}")
   tab.click("Trace the delays")
+}
+
+// Opens flights that have routes and notes, on the first of March.
+pub fn open_noted(rows: [Str]) -> BrowserTab {
+  tab = open_tab("/")
+  tab.resize(1440, 1000)
+  dated = rows.map(row => "2027-03-01,{row}")
+  trace_rows(tab, dated.map(row => row[..]), "date,flight,aircraft,crew,from,to,std,sta,atd,ata,note")
+  tab
+}
+
+// A's 60 minutes pass to B, which adds 10. C inherits 30 of A's and 5 of B's, and adds 5.
+pub fn open_fog() -> BrowserTab {
+  open_noted([
+    "A,N,X,EDI,LHR,06:00,07:00,07:00,08:00,Fog",
+    "B,N,X,LHR,EDI,07:30,08:30,08:40,09:40,FOG",
+    "C,N,X,EDI,AMS,09:35,10:35,10:15,11:15,-",
+    "D,M,Y,EDI,CDG,06:00,07:00,06:20,07:20,Late bags",
+  ])
 }
 
 // Points at a time of day on the overview of a single day.
