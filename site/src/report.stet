@@ -1,8 +1,9 @@
-// The results as a row for each flight, to show in a table or to save.
+// The results as a row for each flight or each cause, to show in a table or to save.
 import csv
 import fields
 import ./rules/flight { Minute }
 import ./rules/period { Period }
+import ./rules/ranking { Scope }
 import ./rules/week { Leg, Week }
 import ./words
 
@@ -22,6 +23,21 @@ pub data FlightRow {
 }
 
 pub FlightRow is fields.Fields
+
+// `at` is a flight's position in the week, or a group's in the ranking.
+pub data CauseRow {
+  id: Text,
+  at: Int,
+  name: Text,
+  detail: Text,
+  own: Int,
+  knock_on: Int,
+  total: Int,
+  delays: Int,
+  flights_hit: Int,
+}
+
+pub CauseRow is fields.Fields
 
 pub fn flight_rows(week: Week, period: Period) -> List<FlightRow> {
   var rows = List<FlightRow>()
@@ -56,9 +72,27 @@ pub fn to_csv(week: Week, is_utc: Bool) -> Text {
     writer.write_row(cells.map(cell => cell.1))
   }
 
-  // Excel needs this mark to read the file as UTF-8.
-  "\u{feff}{writer.take_text()}"
+  marked_as_utf8(writer.take_text())
 }
+
+pub fn ranking_to_csv(rows: [CauseRow], period: Period, scope: Scope, is_utc: Bool) -> Text {
+  var writer = csv.Writer.for_people(',')
+  writer.write_row([
+    "name", "own", "knock-on", "total", "delays", "flights hit", "period start", "period end",
+    "started or felt",
+  ])
+
+  counted: List<Text> = [stamp(period.start, is_utc), stamp(period.end, is_utc), scope.name]
+  for row in rows {
+    figures = [row.own, row.knock_on, row.total, row.delays, row.flights_hit].map(it => "{it}")
+    writer.write_row([row.name] + figures + copy counted)
+  }
+
+  marked_as_utf8(writer.take_text())
+}
+
+// Excel needs this mark to read the file as UTF-8.
+fn marked_as_utf8(text: Str) -> Text { "\u{feff}{text}" }
 
 fn headed_cells(week: Week, leg: Leg, is_utc: Bool) -> List<(Text, Text)> {
   flight = leg.flight

@@ -87,3 +87,27 @@ test "no text gets a download refused, even as the note of every row" (
     expect not in_file.has('\n') and not in_file.has('\r')
   }
 }
+
+test "the ranking's download guards a name just as the flights' download guards a note" (
+  pieces: List<Piece>,
+) {
+  name = pieces.map(it => it.saved).join("")
+  row = CauseRow {
+    id: "",
+    at: 0,
+    name,
+    detail: "",
+    own: 1,
+    knock_on: 2,
+    total: 3,
+    delays: 4,
+    flights_hit: 5,
+  }
+
+  text = ranking_to_csv([row], Period { start: 0, end: 60 }, :felt, true)
+  flights = to_csv(Week([Flight { ..hop("A", "X", 0), note: name }], Turns {}), true)
+  expect text.starts_with("\u{feff}name,")
+  expect csv.rows(text, ',')[1][0] == csv.rows(flights, ',')[1][9]
+  expect csv.rows(text, ',')[1][1..].join("|")
+    == "1|2|3|4|5|1970-01-01 00:00Z|1970-01-01 01:00Z|felt"
+}

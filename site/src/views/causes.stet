@@ -1,7 +1,9 @@
 // The chosen period's original delays, ranked by the minutes that they caused.
-import fields
+import browser
+import icons { Icon }
 import extra/data_table { column }
 import ../focus { Grouping }
+import ../report { CauseRow, ranking_to_csv }
 import ../rules/groups { Group }
 import ../rules/ranking { Cause, Scope, rank }
 import ../rules/week { Week }
@@ -9,10 +11,6 @@ import ../source
 import ../words
 import ./screen
 import ./trace { TraceButton }
-
-// `at` is a flight's position in the week, or a group's in the ranking.
-data CauseRow { id: Text, at: Int, name: Text, detail: Text, own: Int, knock_on: Int, total: Int }
-CauseRow is fields.Fields
 
 table label(scope: Scope) -> Str {
   :started => "Started in this period"
@@ -32,7 +30,17 @@ live cause_rows: List<CauseRow> = if focus.grouping == :flight {
 
 pub view Causes() {
   <section class="panel causes" aria-label="Original delays">
-    <header><h2>"Original delays, by minutes caused"</h2></header>
+    <header>
+      <h2>"Original delays, by minutes caused"</h2>
+      <button
+        class="ghost icon small"
+        aria-label="Download the ranking as CSV"
+        data-tip="Download the ranking as CSV"
+        on.click={download()}
+      >
+        <Icon name={icons.download}/>
+      </button>
+    </header>
     <div class="segmented" role="group" aria-label="Grouping">
       for choice in Grouping.all {
         <button
@@ -58,6 +66,11 @@ pub view Causes() {
     <p class="hint">{explanation(focus.scope)}</p>
     <Ranking key={focus.grouping}/>
   </section>
+}
+
+fn download() {
+  text = ranking_to_csv(@cause_rows, focus.period, focus.scope, source.sheet.is_utc)
+  Files.download(File([text], "knock-on-by-{focus.grouping.name}.csv"))
 }
 
 view Ranking() {
@@ -120,6 +133,8 @@ fn flight_row(cause: Cause, week: Week) -> CauseRow {
     own: cause.own,
     knock_on: cause.knock_on,
     total: cause.total(),
+    delays: 1,
+    flights_hit: cause.flights_hit,
   }
 }
 
@@ -134,5 +149,7 @@ fn group_row(group: Group, at: Size) -> CauseRow {
     own: group.own,
     knock_on: group.knock_on,
     total: group.total(),
+    delays: group.delays,
+    flights_hit: group.flights_hit,
   }
 }

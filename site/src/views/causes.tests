@@ -1,3 +1,4 @@
+import csv
 import test_tabs { BrowserTab, css, open_tab }
 import ./steps { brush_hours, open_example, open_fog, open_noted, trace_rows }
 
@@ -133,4 +134,49 @@ fn open_ties(first_note: Str) -> BrowserTab {
 test "reasons that tie are in alphabetical order" {
   expect ranking(open_ties("Slot"))
     == ["bags | 10 | 0 | 10", "No reason given | 10 | 0 | 10", "Slot | 10 | 0 | 10"]
+}
+
+// Downloads the ranking, and returns the lines under its headings.
+fn downloaded(tab: BrowserTab) -> List<Text> {
+  tab.click("Download the ranking as CSV")
+  text = tab.downloads().last()?.text() else ""
+  expect text.lines()[0]
+    .ends_with("name,own,knock-on,total,delays,flights hit,period start,period end,started or felt")
+  text.lines()[1..].map(line => "{line}")
+}
+
+test "the download has every row by total, however the table is sorted" {
+  tab = open_fog()
+  tab.click("By reason")
+  tab.click("Total")
+  expect ranking(tab)[0].starts_with("No reason given")
+  expect downloaded(tab) == [
+    "Fog,70,95,165,2,2,2027-03-01 00:00,2027-03-02 00:00,started",
+    "Late bags,20,0,20,1,0,2027-03-01 00:00,2027-03-02 00:00,started",
+    "No reason given,5,0,5,1,0,2027-03-01 00:00,2027-03-02 00:00,started",
+  ]
+  expect tab.downloads()[0].name == "knock-on-by-reason.csv"
+}
+
+test "the download follows the grouping, the period, and started or felt" {
+  tab = open_fog()
+  brush_hours(tab, 7.2, 7.8)
+  tab.click("Felt in this period")
+  expect downloaded(tab) == [
+    `"A, Mon 1 06:00",0,60,60,1,1,2027-03-01 07:00,2027-03-01 08:00,felt`,
+    `"B, Mon 1 07:30",10,0,10,1,0,2027-03-01 07:00,2027-03-01 08:00,felt`,
+  ]
+  tab.click("By airport")
+  expect downloaded(tab) == [
+    "EDI,0,60,60,1,1,2027-03-01 07:00,2027-03-01 08:00,felt",
+    "LHR,10,0,10,1,0,2027-03-01 07:00,2027-03-01 08:00,felt",
+  ]
+  brush_hours(tab, 15.2, 15.8)
+  expect downloaded(tab).is_empty()
+}
+
+test "a reason that looks like a formula is shown as written, and guarded in the download" {
+  tab = open_ties("=1+1")
+  expect ranking(tab)[0] == "=1+1 | 10 | 0 | 10"
+  expect csv.rows(downloaded(tab)[0], ',')[0][0] == "'=1+1"
 }
