@@ -1,7 +1,8 @@
 // What the analyst is looking at.
 import ./input/invented { Story }
-import ./rules/culprits { Blame, blame_airports, blame_reasons }
+import ./rules/culprits { Blame, Culprit, blame_airports, blame_reasons }
 import ./rules/family { Kin, kin_of }
+import ./rules/footprint { Delay, delays_in, kin_in }
 import ./rules/framing { frame_days, frame_flight, opening_frame, worst_origin }
 import ./rules/groups { Group, rank_groups }
 import ./rules/lanes { Lane }
@@ -37,18 +38,39 @@ pub live groups: List<Group> = if @blames is some(blames) {
   []
 }
 
-// The position of the flight that's being traced. A week opens with its worst delay lit up.
-pub var chosen = worst_origin(source.week)
+type Choice = flight(Size) | group(Culprit)
 
-// How each leg is related to the chosen one. It's empty while none is chosen.
+// What's being traced. A week opens with its worst delay lit up.
+var choice = worst_origin(source.week).map(at => Choice.flight(at))
+
+// The position of the flight that's being traced.
+pub live chosen: Size? = if @choice is some(:flight(at)) { at } else { none }
+
+pub live chosen_group: Group? = if @choice is some(:group(culprit)) {
+  @groups.first_where(it => it.culprit == culprit)
+} else {
+  none
+}
+
+pub live delays: List<Delay> = if @chosen_group is some(group) { delays_in(group.portions) } else { [] }
+
+// The leg to keep in view: the chosen one, or the chosen group's largest delay.
+pub live anchor: Size? = if @chosen is some(at) { at } else { @delays.first()?.origin }
+
+// How each leg is related to what's chosen. It's empty while nothing is.
 pub live kin: List<Kin> = if @chosen is some(at) and at < source.week.legs.size {
   kin_of(source.week, at)
+} else if @chosen_group is some(group) {
+  kin_in(source.week, group.portions)
 } else {
   []
 }
 
 // The positions of the legs that are lit.
 pub live family = List.filled_by(@kin.size, at => at).filter(at => @kin[at] != :stranger)
+
+// The lit legs that inherited what's being traced. A group's delay may have inherited other minutes.
+pub live heirs = @family.filter(at => @chosen is not none or @kin[at] == :descendant)
 
 // In a large fleet, a delay's lanes may be too far apart to see together.
 pub var hides_unlit_lanes = false
@@ -77,16 +99,21 @@ pub fn reopen_pasted() {
 fn start_over() {
   @brushed = none
   @axis = opening_frame(source.week)
-  @chosen = worst_origin(source.week)
+  choose(worst_origin(source.week))
 }
 
-pub fn choose(leg: Size?) { @chosen = leg }
+pub fn choose(leg: Size?) { @choice = leg.map(at => Choice.flight(at)) }
+
+pub fn choose_group(culprit: Culprit) {
+  @choice = Choice.group(culprit)
+  if @anchor is some(at) { reveal_leg(at) }
+}
 
 pub fn move(from: F64, to: F64, scale: F64) { @axis = @axis.moved(from, to, scale, source.days) }
 
-// Zooms about the chosen flight if that's in view, and otherwise about the middle.
+// Zooms about the anchor if that's in view, and otherwise about the middle.
 pub fn zoom(scale: F64) {
-  place = @chosen.map(at => @axis.place(source.week.legs[at].flight.actual.departure))
+  place = @anchor.map(at => @axis.place(source.week.legs[at].flight.actual.departure))
   pivot = if place is some(percent) and 0.0 <= percent <= 100.0 { percent / 100.0 } else { 0.5 }
   move(pivot, pivot, scale)
 }
@@ -95,7 +122,10 @@ pub fn hide_unlit_lanes(hides: Bool) { @hides_unlit_lanes = hides }
 
 pub fn set_scope(wanted: Scope) { @scope = wanted }
 
-pub fn group_by(wanted: Grouping) { @grouping = wanted }
+pub fn group_by(wanted: Grouping) {
+  if wanted != @grouping and @choice is some(:group(_)) { @choice = none }
+  @grouping = wanted
+}
 
 pub fn brush(wanted: Period?) { @brushed = wanted }
 
@@ -103,12 +133,16 @@ pub fn brush(wanted: Period?) { @brushed = wanted }
 pub fn frame_period() {
   @axis = frame_days(source.week, @period)
   lit_times = @family.map(at => source.week.legs[at].flight.actual)
-  if not lit_times.any(it => @axis.shows(it.departure, it.arrival)) { @chosen = none }
+  if not lit_times.any(it => @axis.shows(it.departure, it.arrival)) { choose(none) }
 }
 
 // Chooses a flight from outside the timeline, which then has to bring it into view.
 pub fn go_to(leg: Size) {
-  @chosen = leg
+  choose(leg)
+  reveal_leg(leg)
+}
+
+fn reveal_leg(leg: Size) {
   @axis = frame_flight(source.week, source.week.legs[leg].flight, @axis)
   Window.reveal_row("lanes", source.week.legs[leg].flight.aircraft)
 }

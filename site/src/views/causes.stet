@@ -4,6 +4,7 @@ import icons { Icon }
 import extra/data_table { column }
 import ../focus { Grouping }
 import ../report { CauseRow, ranking_to_csv }
+import ../rules/culprits { Culprit }
 import ../rules/groups { Group }
 import ../rules/ranking { Cause, Scope, rank }
 import ../rules/week { Week }
@@ -97,7 +98,7 @@ view Ranking() {
           <small>{row.detail}</small>
         }
         "name" => {
-          <b class="row-link">{row.name}</b>
+          if focus.groups.get(row.at) is some(group) { <GroupButton culprit={group.culprit}/> }
           <small>
             if screen.is_narrow { "{row.own.with_commas()} own · " }
             {row.detail}
@@ -109,6 +110,18 @@ view Ranking() {
       }
     }
   </data_table.Table>
+}
+
+// Makes the table row that it's in trace a reason or an airport.
+view GroupButton(culprit: Culprit) {
+  <button
+    class="plain row-link"
+    aria-label="Trace {culprit.title()}"
+    aria-current={if focus.chosen_group?.culprit == culprit { some("true") } else { none }}
+    on.click={focus.choose_group(culprit)}
+  >
+    {culprit.title()}
+  </button>
 }
 
 view Total(minutes: Int, most: Int) {

@@ -1,4 +1,4 @@
-// The lines along which the chosen flight's delay was handed on, from an arrival to a departure.
+// The lines along which the traced delay was handed on, from an arrival to a departure.
 import ../focus
 import ../rules/flight { Flight }
 import ../source
@@ -16,7 +16,7 @@ pub view Links() {
     preserveAspectRatio="none"
     aria-hidden="true"
   >
-    for at in focus.family {
+    for at in focus.heirs {
       if legs[at].split.source is some(parent) {
         <g class="link-{parent.resource.name}">
           <Link from={legs[parent.leg].flight} to={legs[at].flight}/>

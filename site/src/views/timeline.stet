@@ -23,7 +23,7 @@ pub view Timeline() {
     restart on focus.lanes
 
     await next_draw()
-    if focus.chosen is some(at) {
+    if focus.anchor is some(at) {
       Window.scroll("lanes", 0, max(0, lane_top(source.week.legs[at].flight) - pixels_above_chosen))
     }
   }

@@ -9,12 +9,13 @@ import ../rules/week { Leg }
 import ../source
 import ../words
 import ./family_tree { FamilyTree }
+import ./group_trace { GroupTrace }
 import ./mix { Breakdown }
 
 live causes = rank(source.week, source.days, :started)
 
 pub view Trace() {
-  <section class="panel trace" aria-label="The chosen flight" tabindex="-1">
+  <section class="panel trace" aria-label="The chosen {if focus.chosen_group is none { "flight" } else { focus.grouping.name }}" tabindex="-1">
     if focus.chosen is some(at) and source.week.legs.get(at) is some(leg) {
       <Heading flight={leg.flight}/>
       <div class="parts">
@@ -32,6 +33,8 @@ pub view Trace() {
         </div>
         <div><h3>"Ancestors and descendants"</h3><FamilyTree chosen={at}/></div>
       </div>
+    } else if focus.chosen_group is some(group) {
+      <GroupTrace key={group.culprit} group={group}/>
     } else {
       <p class="muted">"Click a flight to see where its delay came from, and where it went."</p>
     }
@@ -47,10 +50,14 @@ view Heading(flight: Flight) {
       "{words.long_day(due)} · planned {span(flight.planned, due)} · flown {span(flight.actual, due)}"
     </p>
     if not flight.note.is_empty() { <span class="badge warning">{flight.note}</span> }
-    <button class="ghost icon small" aria-label="Stop tracing" on.click={focus.choose(none)}>
-      <Icon name={icons.x}/>
-    </button>
+    <StopButton/>
   </header>
+}
+
+pub view StopButton() {
+  <button class="ghost icon small" aria-label="Stop tracing" on.click={focus.choose(none)}>
+    <Icon name={icons.x}/>
+  </button>
 }
 
 view Arrival(leg: Leg, resource: Resource, name: Str, inbound: Inbound?) {
@@ -89,7 +96,7 @@ view Origins(leg: Leg) {
   </ul>
 }
 
-view FlightLink(at: Size) {
+pub view FlightLink(at: Size) {
   <button class="link" on.click={focus.go_to(at)}>{source.week.legs[at].flight.number}</button>
 }
 

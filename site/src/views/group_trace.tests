@@ -1,0 +1,107 @@
+import test_tabs { BrowserTab, css, open_tab }
+import ./steps { brush_hours, open_fog, trace_rows }
+
+with test_tabs
+
+// The panel's heading and figures, and then the flights that are lit.
+fn traced(tab: BrowserTab) -> Text {
+  lit = tab.texts(css("[data-kin]:not([data-kin=stranger]) .code")).sorted()
+  (tab.texts(css(".trace h2, .trace dd")) + lit).join(" ")
+}
+
+fn delays(tab: BrowserTab) -> List<Text> {
+  tab.texts(css(".delays .row-link, .delays td:not(:first-child)"))
+    .chunks(2)
+    .map(it => it.join(": "))
+}
+
+fn choose_fog() -> BrowserTab {
+  tab = open_fog()
+  tab.click("By reason")
+  tab.click("Trace Fog")
+  tab
+}
+
+test "choosing a reason lights its flights, and lists its delays" {
+  tab = choose_fog()
+  expect traced(tab) == "Fog 70 95 165 2 2 A B C"
+  expect tab.texts(css(".ranking [aria-current=true]")) == ["Fog"]
+  expect delays(tab) == ["A, Mon 1 06:00: 150", "B, Mon 1 07:30: 15"]
+  expect tab.texts(css(".last"))
+    == ["The last departure that its minutes fell on was C, which left on Mon 1 at 10:15."]
+  expect tab.count(css(".link-plane")) == 2
+  tab.click("Lit lanes only")
+  expect tab.texts(css(".aircraft")) == ["N"]
+}
+
+test "no line leads to a delay from a flight that gave it none of the row's minutes" {
+  tab = open_fog()
+  tab.click("By airport")
+  tab.click("Trace LHR")
+  expect traced(tab) == "LHR 10 5 15 1 1 B C"
+  expect tab.count(css(".link-plane")) == 1
+}
+
+test "a row, and then one of its delays, can be traced from the keyboard" {
+  tab = open_fog()
+  tab.press_in("By reason", "enter")
+  tab.press_in("Trace Fog", "enter")
+  expect traced(tab) == "Fog 70 95 165 2 2 A B C" and tab.is_focused("Trace Fog")
+  tab.press_in("Trace B, Mon 1 07:30", "enter")
+  expect tab.texts(css(".trace h2")) == ["B LHR–EDI"]
+  expect tab.texts(css("[data-kin=chosen] .code")) == ["B"]
+  expect tab.count(css(".ranking [aria-current=true]")) == 0
+}
+
+test "a row is dropped by a new grouping, a flight, another week or being told to stop" {
+  tab = choose_fog()
+  for (clicks, heading) in [
+    ("By airport|By reason", ""),
+    ("Stop tracing", ""),
+    ("D, Mon 1 06:00", "D EDI–CDG"),
+    ("Week|An ordinary week (invented)|Week|Your flights", "A EDI–LHR"),
+  ] {
+    tab.click("Trace Fog")
+    tab.click("By reason")
+    expect tab.texts(css(".trace h2")) == ["Fog"]
+    for target in clicks.split('|') { tab.click(target) }
+    expect tab.texts(css(".trace h2")).join("") == heading
+  }
+
+  tab.click("By airport")
+  expect tab.texts(css(".trace h2")) == ["A EDI–LHR"]
+  tab.click("Trace EDI")
+  tab.press("escape")
+  expect traced(tab) == ""
+}
+
+// Most of the fleet is on time on Monday, and the lanes of the two late flights are far apart.
+fn open_large_fleet() -> BrowserTab {
+  tab = open_tab("/")
+  rows = List.filled_by(80, n => "A{n},A{n},,2027-03-01 10:00,11:00,10:00,11:00")
+    + ["B1,A0,,2027-03-02 10:00,11:00,10:20,11:20", "Z1,Z,,2027-03-05 10:00,11:00,10:50,11:50"]
+  trace_rows(tab, rows.map(row => row[..]))
+  tab
+}
+
+fn shows(tab: BrowserTab, flight: Str) -> Bool {
+  tab.bounding_box(flight).overlaps(tab.bounding_box(css("#lanes")))
+}
+
+test "the lanes move to a row's largest delay" {
+  tab = open_large_fleet()
+  tab.click("Trace B1, Tue 2 10:00")
+  tab.click("By reason")
+  tab.click("Trace No reason given")
+  expect shows(tab, "Z1, Fri 5 10:00")
+}
+
+test "the foggy week's fog is one row, whose minutes last until late at night" {
+  tab = open_tab("/")
+  tab.click("By reason")
+  tab.click("Trace Fog at EDI")
+  expect tab.texts(css(".trace dd")) == ["1,134", "5,213", "6,347", "12", "80"]
+  expect tab.has_text(css(".last"), "TN185, which left on Tue 5 at 23:23.")
+  tab.click("Fit all days")
+  expect tab.count(css("[data-kin]:not([data-kin=stranger])")) == 92
+}
