@@ -9,6 +9,7 @@ import ./rules/lanes { Lane }
 import ./rules/period { Period }
 import ./rules/portions { portions_in }
 import ./rules/ranking { Scope }
+import ./rules/week { Turns }
 import ./source
 
 pub table Grouping | title: Str {
@@ -120,7 +121,15 @@ pub fn zoom(scale: F64) {
 
 pub fn hide_unlit_lanes(hides: Bool) { @hides_unlit_lanes = hides }
 
-pub fn set_scope(wanted: Scope) { @scope = wanted }
+pub fn set_scope(wanted: Scope) {
+  @scope = wanted
+  follow_group()
+}
+
+pub fn set_turns(wanted: Turns) {
+  source.set_turns(wanted)
+  follow_group()
+}
 
 pub fn group_by(wanted: Grouping) {
   if wanted != @grouping and @choice is some(:group(_)) { @choice = none }
@@ -129,9 +138,23 @@ pub fn group_by(wanted: Grouping) {
 
 pub fn brush(wanted: Period?) { @brushed = wanted }
 
-// A trace that's left behind is dropped, or it would dim every flight in view.
+pub fn clear_period() {
+  brush(none)
+  follow_group()
+}
+
+// Keeps a chosen group's largest delay in view, or drops the group if it has left the ranking. A
+// drag calls this only as it ends, so that the group outlasts the periods on the way.
+pub fn follow_group() {
+  if @choice is not some(:group(_)) { return }
+  at = @anchor else return choose(none)
+  @axis = frame_flight(source.week, source.week.legs[at].flight, @axis)
+}
+
+// A flight's trace that's left behind is dropped, or it would dim every flight in view.
 pub fn frame_period() {
   @axis = frame_days(source.week, @period)
+  if @chosen is none { return follow_group() }
   lit_times = @family.map(at => source.week.legs[at].flight.actual)
   if not lit_times.any(it => @axis.shows(it.departure, it.arrival)) { choose(none) }
 }

@@ -1,5 +1,5 @@
 import test_tabs { BrowserTab, css, open_tab }
-import ./steps { brush_hours, open_fog, trace_rows }
+import ./steps { brush_hours, open_fog, point_at_hour, set_turns, trace_rows }
 
 with test_tabs
 
@@ -88,11 +88,15 @@ fn shows(tab: BrowserTab, flight: Str) -> Bool {
   tab.bounding_box(flight).overlaps(tab.bounding_box(css("#lanes")))
 }
 
-test "the lanes move to a row's largest delay" {
+test "the lanes move to a row's largest delay, and again when the period changes" {
   tab = open_large_fleet()
   tab.click("Trace B1, Tue 2 10:00")
   tab.click("By reason")
   tab.click("Trace No reason given")
+  expect shows(tab, "Z1, Fri 5 10:00")
+  tab.click("Tue 2")
+  expect shows(tab, "B1, Tue 2 10:00")
+  tab.click("Clear period")
   expect shows(tab, "Z1, Fri 5 10:00")
 }
 
@@ -104,4 +108,64 @@ test "the foggy week's fog is one row, whose minutes last until late at night" {
   expect tab.has_text(css(".last"), "TN185, which left on Tue 5 at 23:23.")
   tab.click("Fit all days")
   expect tab.count(css("[data-kin]:not([data-kin=stranger])")) == 92
+}
+
+test "a row follows the turn times" {
+  tab = choose_fog()
+  set_turns(tab, 20)
+  expect traced(tab) == "Fog 80 75 155 2 2 A B C"
+}
+
+test "a row that the turn times take out of the ranking doesn't come back with them" {
+  tab = open_fog()
+  tab.click("By reason")
+  tab.click("Trace No reason given")
+  expect traced(tab) == "No reason given 5 0 5 1 0 C"
+  set_turns(tab, 60)
+  set_turns(tab, 30)
+  expect traced(tab) == "" and tab.is_visible("Trace No reason given")
+}
+
+test "a row follows started or felt, until it leaves the ranking" {
+  tab = open_fog()
+  brush_hours(tab, 9.2, 9.8)
+  tab.click("Felt in this period")
+  tab.click("By airport")
+  tab.click("Trace EDI")
+  expect traced(tab) == "EDI 5 30 35 2 1 A B C"
+  expect delays(tab) == ["A, Mon 1 06:00: 30", "C, Mon 1 09:35: 5"]
+  tab.click("Started in this period")
+  expect traced(tab) == "EDI 5 0 5 1 0 C"
+
+  tab.click("Felt in this period")
+  tab.click("Trace LHR")
+  expect traced(tab) == "LHR 0 5 5 1 1 B C"
+  tab.click("Started in this period")
+  expect traced(tab) == ""
+  tab.click("Felt in this period")
+  expect traced(tab) == ""
+}
+
+test "a row outlasts the periods that a drag passes through, but not one that it ends on" {
+  tab = choose_fog()
+  point_at_hour(tab, 3.5)
+  tab.pointer_down()
+  point_at_hour(tab, 4.5)
+  expect traced(tab) == ""
+  point_at_hour(tab, 6.5)
+  tab.pointer_up()
+  expect traced(tab) == "Fog 60 90 150 1 2 A B C"
+
+  match each("chart", "slider", "ruler") {
+    "chart" => brush_hours(tab, 9.2, 9.8)
+    "slider" => tab.press_in("Last hour", "left")
+    else => {
+      tab.point_at(css(".ruler"), tab.bounding_box(css(".ruler")).width - 10.0, 8.0)
+      tab.pointer_down()
+      tab.pointer_up()
+    }
+  }
+
+  tab.click("Clear period")
+  expect traced(tab) == ""
 }

@@ -2,6 +2,7 @@
 import icons { Icon }
 import widgets/dialog
 import widgets/menus
+import ../focus
 import ../rules/week { TurnMinutes, Turns }
 import ../source
 
@@ -17,7 +18,7 @@ view TurnsForm() {
   var crew: TurnMinutes? = source.turns.crew
 
   fn apply() {
-    source.set_turns(Turns { plane: @plane else return, crew: @crew else return })
+    focus.set_turns(Turns { plane: @plane else return, crew: @crew else return })
     menus.close_popover()
   }
 

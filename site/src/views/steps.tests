@@ -50,3 +50,10 @@ pub fn brush_hours(tab: BrowserTab, from: F64, to: F64) {
   point_at_hour(tab, to)
   tab.pointer_up()
 }
+
+pub fn set_turns(tab: BrowserTab, minutes: Int) {
+  tab.click("Turn times")
+  tab.type("A plane needs", "{minutes}")
+  tab.type("A crew needs", "{minutes}")
+  tab.click("Apply")
+}

@@ -12,7 +12,7 @@ pub view Summary() {
     <header>
       <h2 aria-live="polite">{words.period(focus.period)}</h2>
       if focus.brushed is not none {
-        <button class="link" on.click={focus.brush(none)}>"Clear period"</button>
+        <button class="link" on.click={focus.clear_period()}>"Clear period"</button>
       }
     </header>
     <p class="headline"><b>{@totals.delay().with_commas()}</b>" min of departure delay"</p>

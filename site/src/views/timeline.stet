@@ -18,20 +18,25 @@ pub view Timeline() {
   var pressed: Size? = none
   live ticks = focus.axis.ticks(if screen.is_narrow { 5 } else { 12 })
 
-  // This scrolls just the lanes. Revealing the row would scroll the page too.
   task scroll_to_chosen {
     restart on focus.lanes
 
     await next_draw()
-    if focus.anchor is some(at) {
-      Window.scroll("lanes", 0, max(0, lane_top(source.week.legs[at].flight) - pixels_above_chosen))
-    }
+    scroll_to_anchor()
+  }
+
+  task scroll_to_largest_delay {
+    run while not focus.delays.is_empty()
+    restart on focus.delays
+
+    await next_draw()
+    scroll_to_anchor()
   }
 
   <div class="scroller" id="lanes">
     <div class="head">
       <div class="corner">{words.short_day(focus.axis.minute_at(0.0))}</div>
-      <div class="ruler"><Ruler ticks={@ticks}/><Brush axis={focus.axis} click_unit={hour}/></div>
+      <div class="ruler"><Ruler ticks={@ticks}/><Brush axis={focus.axis} click_unit={hour} on.finish={focus.follow_group()}/></div>
     </div>
     <Plot pressed={edit @pressed}>
       <Band axis={focus.axis}/>
@@ -50,6 +55,13 @@ pub view Timeline() {
       <Links/>
     </Plot>
   </div>
+}
+
+// This scrolls just the lanes. Revealing the row would scroll the page too.
+fn scroll_to_anchor() {
+  if focus.anchor is some(at) {
+    Window.scroll("lanes", 0, max(0, lane_top(source.week.legs[at].flight) - pixels_above_chosen))
+  }
 }
 
 // The part that's dragged, pinched and scrolled sideways. Scrolling up and down is the browser's.
