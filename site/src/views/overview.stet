@@ -2,6 +2,8 @@
 import widgets/range_slider { Range }
 import ../focus
 import ../rules/axis { Axis }
+import ../rules/flight { Minute }
+import ../rules/footprint { minutes_by_hour }
 import ../rules/period { Period, covering, day, hour }
 import ../rules/totals { totals_by_hour }
 import ../source
@@ -18,7 +20,11 @@ pub view Overview() {
       <h2>"Delay by the hour"</h2>
       if not source.settings.shows_pasted { <span class="badge">"Invented week"</span> }
       if source.sheet.is_utc { <span class="badge">"Times are UTC"</span> }
-      <p class="hint">"Drag across it to rank a period's causes."</p>
+      if focus.chosen_group is some(group) {
+        <p class="hint keyed traced">"Minutes from " <b>{group.culprit.title()}</b></p>
+      } else {
+        <p class="hint">"Drag across it to rank a period's causes."</p>
+      }
       <Legend/>
     </header>
     <DayButtons/>
@@ -38,6 +44,11 @@ pub view Overview() {
 view Columns() {
   live hours = totals_by_hour(source.week)
   live peak = @hours.map(it => it.delay()).max() else 0
+  live parts: List<Int> = if focus.chosen_group is some(group) {
+    minutes_by_hour(source.week, group.portions)
+  } else {
+    []
+  }
 
   <span class="peak hint">
     if @peak > 0 { {words.minutes(@peak)} } else { "No delays" }
@@ -46,14 +57,28 @@ view Columns() {
     if totals.delay() > 0 {
       <div
         class="column"
+        class.is-divided={not @parts.is_empty()}
         style.left="{@whole.width_of(at * hour)}%"
         style.width="{@whole.width_of(hour)}%"
         style.height="{F64(totals.delay()) * 100.0 / F64(@peak)}%"
       >
         <Mix plane={totals.by_plane} crew={totals.by_crew} new={totals.new}/>
+        if @parts.get(at) is some(part) and part > 0 {
+          <Part start={source.days.start + at * hour} minutes={part} of={totals.delay()}/>
+        }
       </div>
     }
   }
+}
+
+// How much of one hour's column is the chosen reason's or airport's.
+view Part(start: Minute, minutes: Int, of: Int) {
+  <div
+    class="part traced"
+    role="img"
+    aria-label="{words.short_day(start)} {words.clock(start)}: {minutes.with_commas()} of {words.minutes(of)}"
+    style.height="{F64(minutes) * 100.0 / F64(of)}%"
+  ></div>
 }
 
 view DayButtons() {

@@ -1,5 +1,5 @@
-import test_tabs { BrowserTab, css, open_tab }
-import ./steps { brush_hours, open_example, point_at_hour }
+import test_tabs { BrowserTab, css, open_tab, role }
+import ./steps { brush_hours, open_example, open_fog, point_at_hour }
 
 with test_tabs
 
@@ -89,4 +89,29 @@ test "the band covers the brushed hours, on the chart and on the lanes" {
   for (edge, tick) in [(on_lanes.x, "07:00"), (on_lanes.x + on_lanes.width, "10:00")] {
     expect (edge - tab.bounding_box(css(".tick", text: tick)).x).abs() < 0.1
   }
+}
+
+// Each part's hour and its height in minutes, on a chart whose tallest column is 80.
+fn drawn_parts(tab: BrowserTab) -> List<(F64, F64)> {
+  chart = tab.bounding_box(css("#hours .brush"))
+  tab.bounding_boxes(css(".part")).map(box => {
+    (((box.x - chart.x) / chart.width * 24.0).round(), (box.height / chart.height * 80.0).round())
+  })
+}
+
+test "the chart shows how much of each hour's delay is the chosen row's" {
+  tab = open_fog()
+  tab.click("By reason")
+  tab.click("Trace Fog")
+  expect drawn_parts(tab) == [(6.0, 60.0), (7.0, 70.0), (9.0, 35.0)]
+  for label in ["06:00: 60 of 80", "07:00: 70 of 70", "09:00: 35 of 40"] {
+    expect tab.is_visible(role(:img, "Mon 1 {label} min"))
+  }
+
+  brush_hours(tab, 7.2, 7.8)
+  expect drawn_parts(tab) == [(7.0, 10.0), (9.0, 5.0)]
+  tab.click("Felt in this period")
+  expect drawn_parts(tab) == [(7.0, 70.0)]
+  tab.click("Stop tracing")
+  expect tab.count(css(".part, .is-divided")) == 0
 }
