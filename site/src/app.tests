@@ -1,5 +1,5 @@
 import test_tabs { css, open_blank_tab, open_tab }
-import ./views/steps { headings, open_example, trace_rows }
+import ./views/steps { headings, open_example, open_noted, trace_rows }
 
 with test_tabs
 
@@ -18,6 +18,20 @@ test "the page and its ranking fit a phone" {
   expect not tab.overflows_horizontally(css("html"))
   expect not tab.overflows_horizontally(css(".ranking"))
   expect tab.count(css(".tick")) <= 5
+}
+
+test "a traced reason or airport fits a phone, however long its name" {
+  long = "Mmm".repeat(100)
+  row = "A,N,X,{long},{long},06:00,07:00,07:00,08:00,{long}"
+  tab = open_noted([row])
+  tab.resize(390, 800)
+  for grouping in ["By reason", "By airport"] {
+    tab.click(grouping)
+    tab.click(css(".ranking .row-link"))
+    for part in ["html", ".ranking", ".trace", ".delays"] {
+      expect not tab.overflows_horizontally(css(part))
+    }
+  }
 }
 
 test "a first visit in a short window opens at the top" {

@@ -48,7 +48,7 @@ view Figure(name: Str, count: Int) {
 view Delays() {
   live rows = focus.delays.map(delay => row_for(delay))
   live columns = [
-    column("flight", "Its delays", width: 180, cell_class: "wrap"),
+    column("flight", "Its delays", cell_class: "wrap"),
     column("minutes", "Minutes", width: 88),
   ]
   live table =
