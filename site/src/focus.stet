@@ -13,9 +13,9 @@ import ./rules/week { Turns }
 import ./source
 
 pub table Grouping | title: Str {
-  flight | "Flight"
-  reason | "Reason"
-  airport | "Airport"
+  flight           | "Flight"
+  reason           | "Reason"
+  airport          | "Airport"
 }
 
 pub var axis = opening_frame(source.week)
@@ -53,7 +53,11 @@ pub live chosen_group: Group? = if @choice is some(:group(culprit)) {
   none
 }
 
-pub live delays: List<Delay> = if @chosen_group is some(group) { delays_in(group.portions) } else { [] }
+pub live delays: List<Delay> = if @chosen_group is some(group) {
+  delays_in(group.portions)
+} else {
+  []
+}
 
 // The leg to keep in view: the chosen one, or the chosen group's largest delay.
 pub live anchor: Size? = if @chosen is some(at) { at } else { @delays.first()?.origin }
@@ -70,7 +74,8 @@ pub live kin: List<Kin> = if @chosen is some(at) and at < source.week.legs.size 
 // The positions of the legs that are lit.
 pub live family = List.filled_by(@kin.size, at => at).filter(at => @kin[at] != :stranger)
 
-// The lit legs that inherited what's being traced. A group's delay may have inherited other minutes.
+// The lit legs that inherited what's being traced. A group's delay may have inherited other
+// minutes.
 pub live heirs = @family.filter(at => @chosen is not none or @kin[at] == :descendant)
 
 // In a large fleet, a delay's lanes may be too far apart to see together.

@@ -45,8 +45,19 @@ pub fn Drawn.flight(self) -> Flight {
   )
 }
 
-table Airport | code: Str { unknown | ""; ams | "AMS"; edi | "EDI" }
-table Note | written: Str { blank | ""; dash | "-"; fog | "Fog"; loud_fog | "FOG"; bags | "bags" }
+table Airport | code: Str {
+  unknown     | ""
+  ams         | "AMS"
+  edi         | "EDI"
+}
+
+table Note | written: Str {
+  blank    | ""
+  dash     | "-"
+  fog      | "Fog"
+  loud_fog | "FOG"
+  bags     | "bags"
+}
 
 // A drawn flight that also has a route and a note.
 pub data Labeled { drawn: Drawn, from: Airport, to: Airport, note: Note }

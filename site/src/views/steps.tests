@@ -25,7 +25,11 @@ pub fn open_noted(rows: [Str]) -> BrowserTab {
   tab = open_tab("/")
   tab.resize(1440, 1000)
   dated = rows.map(row => "2027-03-01,{row}")
-  trace_rows(tab, dated.map(row => row[..]), "date,flight,aircraft,crew,from,to,std,sta,atd,ata,note")
+  trace_rows(
+    tab,
+    dated.map(row => row[..]),
+    "date,flight,aircraft,crew,from,to,std,sta,atd,ata,note",
+  )
   tab
 }
 

@@ -36,7 +36,10 @@ pub view Timeline() {
   <div class="scroller" id="lanes">
     <div class="head">
       <div class="corner">{words.short_day(focus.axis.minute_at(0.0))}</div>
-      <div class="ruler"><Ruler ticks={@ticks}/><Brush axis={focus.axis} click_unit={hour} on.finish={focus.follow_group()}/></div>
+      <div class="ruler">
+        <Ruler ticks={@ticks}/>
+        <Brush axis={focus.axis} click_unit={hour} on.finish={focus.follow_group()}/>
+      </div>
     </div>
     <Plot pressed={edit @pressed}>
       <Band axis={focus.axis}/>

@@ -15,7 +15,11 @@ import ./mix { Breakdown }
 live causes = rank(source.week, source.days, :started)
 
 pub view Trace() {
-  <section class="panel trace" aria-label="The chosen {if focus.chosen_group is none { "flight" } else { focus.grouping.name }}" tabindex="-1">
+  <section
+    class="panel trace"
+    aria-label="The chosen {if focus.chosen_group is none { "flight" } else { focus.grouping.name }}"
+    tabindex="-1"
+  >
     if focus.chosen is some(at) and source.week.legs.get(at) is some(leg) {
       <Heading flight={leg.flight}/>
       <div class="parts">
