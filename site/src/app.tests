@@ -82,3 +82,39 @@ test "a week of ten thousand flights adds up" {
   tab.click("Trace the delays")
   expect tab.texts(css(".summary dd")) == ["176,400", "0", "25,200", "21,600"]
 }
+
+// The same week, but each flight adds a minute to the last one's delay, and has a note of its own.
+test "ten thousand reasons can be ranked, traced and downloaded, as can an airport with them all" {
+  set_time_limit(180s)
+
+  var text = "{headings},from,note"
+  for plane in 0..180 {
+    for turn in 0..7 * 8 {
+      (date, hour, late) = ("2027-03-0{turn / 8 + 1}", 10 + turn % 8, 1 + turn % 8)
+      times = "{date} {hour}:00,{hour}:30,{hour}:0{late},{hour}:3{late}"
+      text += "\nF{plane}-{hour},N{plane},,{times},EDI,Note {(179 - plane).zero_pad(3)} {turn}"
+    }
+  }
+
+  tab = open_tab("/")
+  tab.add_file("week.csv", "text/csv", text.bytes)
+  tab.click("Paste flights")
+  tab.drop_files(css(".paste-zone"), ["week.csv"])
+  tab.click("Trace the delays")
+  tab.click("By reason")
+  expect tab.texts(css(".ranking .row-link"))[..3] == ["Note 000 0", "Note 000 16", "Note 000 24"]
+  tab.click("Trace Note 000 16")
+  expect tab.texts(css(".trace dd")) == ["1", "7", "8", "1", "7"]
+  tab.click("Download the ranking as CSV")
+  expect tab.downloads()[0].text().lines().size == 1 + 10_080
+
+  tab.click("By airport")
+  tab.click("Trace EDI")
+  expect tab.texts(css(".trace dd")) == ["10,080", "35,280", "45,360", "10,080", "8,820"]
+
+  // Only the rows in view are drawn, and the Tab key brings on the rest.
+  tab.focus("Trace F0-10, Mon 1 10:00")
+  for _ in 0..30 { tab.press("tab") }
+  tab.press("enter")
+  expect tab.texts(css(".trace h2")) == ["F30-10 EDI–"]
+}

@@ -7,12 +7,19 @@ import ../source
 const lane_height = 29
 const bar_middle = 10.5
 
+live lane_tops = Map.of(
+  List.filled_by(focus.lanes.size, row => row),
+  row => (focus.lanes[row].aircraft, row * lane_height),
+)
+
+// An airport may have thousands of lines. They're laid out in minutes from the first midnight, so
+// that a pan or a zoom changes only the viewBox.
 pub view Links() {
   legs = source.week.legs
 
   <svg
     class="links"
-    viewBox="0 0 100 {focus.lanes.size * lane_height}"
+    viewBox="{focus.axis.start - F64(source.days.start)} 0 {focus.axis.length} {focus.lanes.size * lane_height}"
     preserveAspectRatio="none"
     aria-hidden="true"
   >
@@ -27,8 +34,8 @@ pub view Links() {
 }
 
 view Link(from: Flight, to: Flight) {
-  (x1, y1) = (focus.axis.place(from.actual.arrival), height_of(from))
-  (x2, y2) = (focus.axis.place(to.actual.departure), height_of(to))
+  (x1, y1) = (from.actual.arrival - source.days.start, height_of(from))
+  (x2, y2) = (to.actual.departure - source.days.start, height_of(to))
   curve = "M {x1} {y1} C {x2} {y1} {x1} {y2} {x2} {y2}"
 
   <path class="halo" d={curve}/>
@@ -39,7 +46,5 @@ fn height_of(flight: Flight) -> F64 { F64(lane_top(flight)) + bar_middle }
 
 // How many pixels down a lit flight's lane begins.
 pub fn lane_top(flight: Flight) -> Int {
-  row = focus.lanes.find_where(lane => lane.aircraft == flight.aircraft)
-    else panic("every lit flight has a lane")
-  row * lane_height
+  @lane_tops.get(flight.aircraft) else panic("every lit flight has a lane")
 }

@@ -95,6 +95,7 @@ test "clicking a flight lights up its ancestors and descendants" {
 test "a crew's line runs from its late arrival to the departure that it held up" {
   tab = open_example()
   tab.click("XY4, Tue 5 07:50")
+  if each(false, true) { tab.click("Zoom in") }
   (from, to) = (tab.bounding_box("XY1, Tue 5 06:00"), tab.bounding_box("XY4, Tue 5 07:50"))
   line = tab.bounding_box(css(".link-crew .line"))
   misses = [
