@@ -74,5 +74,21 @@ view Definitions() {
     </dd>
     <dt>"Period"</dt>
     <dd>"A flight belongs to the hour in which it was due to leave."</dd>
+    <dt>"By reason"</dt>
+    <dd>
+      "Minutes go under the note of the flight on which they started, at the gate or en route. Case and spacing don't tell two reasons apart, and a blank, a dash or N/A is “No reason given”."
+    </dd>
+    <dt>"By airport"</dt>
+    <dd>
+      "An airport has the minutes that started at its gates. Those lost en route go in a row such as “En route to AMS”. If a flight lost both kinds, each later flight's share divides as the two were lost, to the nearest minute."
+    </dd>
+    <dt>"Delays and flights hit"</dt>
+    <dd>
+      "A row's delays are the flights on which its minutes started. Each flight that its knock-on hit counts once. The three rankings add up to the same minutes, and each can be downloaded."
+    </dd>
+    <dt>"Tracing a row"</dt>
+    <dd>
+      "Choose a reason or an airport to light the flights that its minutes started on, passed through or fell on, and to see its part of each hour. It follows the period and the turn times until it leaves the ranking."
+    </dd>
   </dl>
 }

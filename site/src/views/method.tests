@@ -33,3 +33,10 @@ test "a turn that's blank, out of range or abandoned changes nothing" {
   tab.click("Turn times")
   expect (tab.value("A plane needs"), tab.value("A crew needs")) == ("30", "25")
 }
+
+test "how it works explains the groupings" {
+  tab = open_example()
+  tab.click("How it works")
+  terms = tab.texts(css(".method dt"))
+  expect ["By reason", "By airport", "Tracing a row"].all(term => terms.has(term))
+}
