@@ -22,6 +22,12 @@ pub fn Culprit.title(self) -> Text {
 pub data Blame { at_gate: Culprit, en_route: Culprit }
 
 pub fn blame_airports(week: Week) -> List<Blame> {
+  claim result.size == week.legs.size
+  claim every at, leg in week.legs {
+    result[at].at_gate == :airport(leg.flight.from)
+      and result[at].en_route == :en_route_to(leg.flight.to)
+  }
+
   week.legs.map(leg => Blame {
     at_gate: :airport(leg.flight.from),
     en_route: :en_route_to(leg.flight.to),
@@ -30,6 +36,8 @@ pub fn blame_airports(week: Week) -> List<Blame> {
 
 // The legs are in the order that they left, so a reason keeps the spelling of the first to have it.
 pub fn blame_reasons(week: Week) -> List<Blame> {
+  claim result.size == week.legs.size
+
   var spellings = Map<Text, Text>(), blames = List<Blame>()
   spellings[standard_spelling(no_reason)] = ""
   for leg in week.legs {

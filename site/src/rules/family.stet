@@ -43,7 +43,7 @@ fn is_below(week: Week, child: Size, elder: Size) -> Bool {
   false
 }
 
-spec fn descends(week: Week, child: Size, elder: Size) -> Bool {
+pub spec fn descends(week: Week, child: Size, elder: Size) -> Bool {
   require child < week.legs.size
   decreases child
   claim if result { elder < child }
@@ -52,7 +52,7 @@ spec fn descends(week: Week, child: Size, elder: Size) -> Bool {
   source.leg == elder or descends(week, source.leg, elder)
 }
 
-proof fn origins_are_ancestors(week: Week, at: Size) {
+pub proof fn origins_are_ancestors(week: Week, at: Size) {
   require at < week.legs.size
   decreases at
   claim every share in week.legs[at].shares { descends(week, at, share.origin) }

@@ -35,9 +35,41 @@ pub fn rank(week: Week, period: Period, scope: Scope) -> List<Cause> {
     result.sum(caused) == week.legs.sum(leg => delay_in(period, leg))
   }
 
-  all_causes(week, period, scope)
-    .filter(it => it.total() != 0 and (scope == :felt or period.has(week.legs[it.origin].flight)))
-    .sorted_by(it => -it.total())
+  // The rankings by reason and by airport have these same two sums.
+  claim result.sum(it => it.own) == own_in(week.legs, period)
+  claim result.sum(it => it.knock_on) == knock_on_in(week.legs, week.legs, period, scope)
+
+  keep_listed(all_causes(week, period, scope), week, period, scope).sorted_by(it => -it.total())
+}
+
+fn keep_listed(causes: [Cause], week: Week, period: Period, scope: Scope) -> List<Cause> {
+  proved require every cause in causes { is_exact(cause, week.legs, period, scope) }
+  proved require every at in 0..causes.size { causes[at].origin == at }
+  claim result.all_distinct(cause => cause.origin)
+  claim every cause in result {
+    caused(cause) > 0
+      and causes.has(cause)
+      and may_be_listed(cause.origin, week.legs, period, scope)
+  }
+
+  claim every cause in causes {
+    if caused(cause) > 0 and may_be_listed(cause.origin, week.legs, period, scope) {
+      result.has(cause)
+    }
+  }
+
+  claim if scope == :felt or week.legs.all(leg => period.has(leg.flight)) {
+    result.sum(caused) == causes.sum(caused)
+  }
+
+  claim result.sum(it => it.own) == causes.sum(it => it.own)
+  claim result.sum(it => it.knock_on)
+    == causes.sum(it => listed_knock_on(it, week.legs, period, scope))
+
+  prove every cause in causes { cause.own >= 0 and cause.knock_on >= 0 }
+  causes.filter(
+    it => it.total() != 0 and (scope == :felt or period.has(week.legs[it.origin].flight))
+  )
 }
 
 // Returns a cause for each leg, including those that caused nothing.
@@ -47,6 +79,10 @@ fn all_causes(week: Week, period: Period, scope: Scope) -> List<Cause> {
   claim if scope == :felt or week.legs.all(leg => period.has(leg.flight)) {
     result.sum(caused) == week.legs.sum(leg => delay_in(period, leg))
   }
+
+  claim result.sum(it => it.own) == own_in(week.legs, period)
+  claim result.sum(it => listed_knock_on(it, week.legs, period, scope))
+    == knock_on_in(week.legs, week.legs, period, scope)
 
   legs = week.legs
   var causes = List.filled_by(legs.size, origin => Cause { origin, own: 0 })
@@ -62,6 +98,10 @@ fn all_causes(week: Week, period: Period, scope: Scope) -> List<Cause> {
       causes.sum(caused) == legs[..at].sum(it => delay_in(period, it))
     }
 
+    invariant causes.sum(it => it.own) == own_in(legs[..at], period)
+    invariant causes.sum(it => listed_knock_on(it, legs, period, scope))
+      == knock_on_in(legs[..at], legs, period, scope)
+
     is_inside = period.has(leg.flight)
     if is_inside { causes[at].own = leg.split.new }
     if is_inside or scope == :started { charge(edit causes, leg.shares) }
@@ -72,9 +112,17 @@ fn all_causes(week: Week, period: Period, scope: Scope) -> List<Cause> {
 
 fn charge(edit causes: List<Cause>, shares: [Share]) {
   proved require has_each_origin_once(shares)
+  proved require every i in 0..causes.size { causes[i].origin == i }
   claim causes.size == old causes.size
   claim causes.sum(caused) == (old causes).sum(caused) + shares.sum(it => it.minutes)
   claim every i in 0..causes.size { has_grown((old causes)[i], causes[i], i, shares) }
+
+  claim causes.sum(it => it.own) == (old causes).sum(it => it.own)
+  claim every week: Week, period: Period, scope: Scope {
+    causes.sum(it => listed_knock_on(it, week.legs, period, scope))
+      == (old causes).sum(it => listed_knock_on(it, week.legs, period, scope))
+        + listed_minutes(shares, week.legs, period, scope)
+  }
 
   for share in shares {
     edit cause = causes[share.origin]
@@ -103,6 +151,29 @@ spec fn hit_by(origin: Int, legs: [Leg], period: Period, scope: Scope) -> Int {
     leg => (scope == :started or period.has(leg.flight))
       and leg.shares.any(it => it.origin == origin)
   )
+}
+
+pub spec fn own_in(legs: [Leg], period: Period) -> Int { legs.sum(leg => new_in(period, leg)) }
+
+// The inherited minutes of `some_legs` that a ranking counts.
+pub spec fn knock_on_in(some_legs: [Leg], legs: [Leg], period: Period, scope: Scope) -> Int {
+  some_legs.sum(leg => if scope == :started or period.has(leg.flight) {
+    listed_minutes(leg.shares, legs, period, scope)
+  } else {
+    0
+  })
+}
+
+pub spec fn listed_minutes(shares: [Share], legs: [Leg], period: Period, scope: Scope) -> Int {
+  shares.sum(it => if may_be_listed(it.origin, legs, period, scope) { it.minutes } else { 0 })
+}
+
+spec fn listed_knock_on(cause: Cause, legs: [Leg], period: Period, scope: Scope) -> Int {
+  if may_be_listed(cause.origin, legs, period, scope) { cause.knock_on } else { 0 }
+}
+
+spec fn may_be_listed(origin: Int, legs: [Leg], period: Period, scope: Scope) -> Bool {
+  scope == :felt or (legs.get(origin) is some(leg) and period.has(leg.flight))
 }
 
 spec fn caused(cause: Cause) -> Int { cause.own + cause.knock_on }

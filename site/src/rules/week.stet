@@ -142,7 +142,7 @@ spec fn blames_only_lost_minutes(legs: [Leg], leg: Leg) -> Bool {
   }
 }
 
-spec fn original_delay(leg: Leg) -> Int {
+pub spec fn original_delay(leg: Leg) -> Int {
   left_late = leg.split.inherited + leg.split.new
   max(left_late, landed_late(leg.flight)) - leg.split.inherited
 }
