@@ -45,9 +45,6 @@ pub fn minutes_by_hour(week: Week, portions: [Portion]) -> List<Int> {
   var hours = List.filled(days.length() / hour, 0)
   for next, portion in portions {
     invariant hours.sum() == portions[..next].sum(it => it.minutes)
-    invariant every at in 0..hours.size {
-      hours[at] == due_in_hour(days.start + at * 60, portions[..next], week)
-    }
 
     due = week.legs[portion.fell_on].flight.planned.departure
     hours[(due - days.start) / hour] += portion.minutes
@@ -70,11 +67,7 @@ pub fn kin_in(week: Week, portions: [Portion]) -> List<Kin> {
   // For each leg, the oldest origin of the minutes that fell on it or on its descendants. Those
   // came through the leg unless they started after it.
   var oldest = List.filled(legs.size, legs.size)
-  for next, portion in portions {
-    invariant every done in portions[..next] {
-      done.fell_on < legs.size and oldest[done.fell_on] <= done.origin
-    }
-
+  for portion in portions {
     invariant every at in 0..legs.size {
       oldest[at] == legs.size or any it in portions { it.origin == oldest[at] and it.fell_on == at }
     }

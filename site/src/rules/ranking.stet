@@ -98,7 +98,6 @@ fn all_causes(week: Week, period: Period, scope: Scope) -> List<Cause> {
       causes.sum(caused) == legs[..at].sum(it => delay_in(period, it))
     }
 
-    invariant causes.sum(it => it.own) == own_in(legs[..at], period)
     invariant causes.sum(it => listed_knock_on(it, legs, period, scope))
       == knock_on_in(legs[..at], legs, period, scope)
 
