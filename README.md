@@ -30,7 +30,11 @@ These are proved for any flights and turn times, whenever the calculation return
 - Inherited minutes are traced only to the flight's ancestors, and the shares add up to them. Each origin has one share, which is no more than it lost itself, and less than a minute from its exact proportion of the previous flight's lateness.
 - When shares shrink, the origins are taken from oldest to newest, and the running total of their exact shares is rounded to the nearest minute, with a half going up. Each origin gets what it adds to that rounded total.
 - The flights that are picked to be lit are just the chosen one, its ancestors and its descendants. They include each flight that its minutes are traced to, and each whose minutes are traced to it.
-- The ranking lists, once each and in order of total minutes, just the delays that started in the period and cost a minute, or just those that were felt in it. Each has its own new minutes, those traced to it, and the number of flights that those fell on. The totals that were felt in a period add up to that period's delay, as do the whole week's either way.
+- The ranking by flight lists, once each and in order of total minutes, just the delays that started in the period and cost a minute, or just those that were felt in it. Each has its own new minutes, those traced to it, and the number of flights that those fell on. The totals that were felt in a period add up to that period's delay, as do the whole week's either way.
+- For any period, started or felt, the rankings by flight, by reason and by airport add up to the same own minutes and the same knock-on minutes. Each minute is in exactly one reason's row and one airport's, and the rows are in order of total.
+- An airport is charged only with minutes from flights that left it, and for any one departure with no more than each of those lost at the gate. The gate's part of a share is the whole minute that's nearest to its exact proportion, with a half going up.
+- A reason's or an airport's delays add up to its total, largest first, and so do its parts of the hours. Each minute is under the flight that it started on, and in the hour in which the flight that it fell on was due to leave.
+- The flights that are picked to be lit for such a row are just those on the way from where any of its minutes started to where they fell, both ends included.
 - A period's summary, and each hour's totals, add up just the flights that were due to leave then.
 - Every flight that was read is in the week once, and in its own aircraft's lane once.
 - Once a sheet has been cut into rows, each row either becomes a flight or is listed once as left out. No flight is made up or kept twice. A sheet that can't be cut into rows gives no flights, and one reason.
@@ -38,9 +42,10 @@ These are proved for any flights and turn times, whenever the calculation return
 The proofs begin with a sheet's rows, and end with the values that the views are given. These are only tested:
 
 - Cutting the text into rows, with their line numbers, and choosing which rows to leave out. Generated sheets check both, row by row.
-- Reading headings, cells and times, telling which names are the same, saving, the download, and the invented weeks. Generated sheets check that a mark for no aircraft or no crew, such as a dash or tbd, reads just as a blank does, however it's capitalized. Generated notes check that none gets the download refused.
+- Reading headings, cells and times, telling which names are the same, saving, the downloads, and the invented weeks. Generated sheets check that a mark for no aircraft or no crew, such as a dash or tbd, reads just as a blank does, however it's capitalized. Generated notes check that none gets the flights' download refused, and that the ranking's guards a name in the same way.
 - Pointing out departures and connections that look wrong. Generated weeks check that each flight that left more than 60 minutes early is pointed out for it once, and no other is. They also check that each connection that wasn't made is pointed out, as is each flight whose wait for a plane or crew counts as new.
-- Handing the open flights, turn times, period and chosen flight to the calculation, and all that the page draws. Page tests compare its figures, bars and lines with mornings that were worked out by hand, and try a week of 10,000 flights. Zooming with Ctrl and the wheel has no test, since a test's wheel comes without the Ctrl.
+- Telling which notes are one reason, the rows' names, the order of ties, the counts of delays and flights hit, and a row's last departure. Generated weeks compare both rankings, in full, with a plain count.
+- Handing the open flights, turn times, period and chosen flight or row to the calculation, keeping or dropping a chosen row, and all that the page draws. Page tests compare its figures, bars and lines with mornings that were worked out by hand, and try a week of 10,000 flights, with and without a different note on each. Zooming with Ctrl and the wheel has no test, since a test's wheel comes without the Ctrl.
 - That the calculation returns. It checks as it runs that no number overflows and that each position is in the week, and would stop if either failed.
 
 ## Reasons and airports
@@ -65,7 +70,7 @@ The proofs begin with a sheet's rows, and end with the values that the views are
 - Dates are written as 2027-01-05, since 05/01/2027 could be either of two days. Times are all on one clock, or all have offsets and are shown in UTC. A time with no date is from 3 hours before to under 21 hours after the one it follows.
 - A row is left out, and listed, if it's canceled, repeated, unreadable or over 31 days from the middle of the rest. So is a flight that has left and not landed, whose delay is therefore in no total. Blank rows are skipped.
 - A whole sheet is refused, with the line and the reason, if its headings won't do or it isn't valid CSV. So is one in which stray quotes, such as two ditto marks, make one cell of several rows. A cell of several lines is taken for that if it would split into six or more with two times among them, if its row is too long, or if it's among headings that have two times. Any other is taken as written. A real note that lists numbers may be refused in this way, since that's better than lost rows, and the message says to put it on one line.
-- The download has a space for each line break in a note (LF, CR or CR LF), so that it can be opened here again. The page keeps the note as it was pasted.
+- The flights' download has a space for each line break in a note (LF, CR or CR LF), so that it can be opened here again. The page keeps the note as it was pasted.
 
 ## The code
 
