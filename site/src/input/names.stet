@@ -3,12 +3,16 @@ import unicode
 
 // Case, extra spaces and characters that can't be seen don't matter.
 pub fn standard_spelling(written: Str) -> Text {
+  unicode.nfc(unicode.upper(unicode.words(visible_part(written)).join(" ")))
+}
+
+pub fn visible_part(written: Str) -> Text {
   var visible = ""
   for letter in written.chars {
     if not unicode.is_default_ignorable(letter) { visible.push_char(letter) }
   }
 
-  unicode.nfc(unicode.upper(unicode.words(visible).join(" ")))
+  visible
 }
 
 // Returns none for a dash or another mark for nothing, which would connect all the flights that

@@ -1,6 +1,7 @@
 // What a flight's lost minutes are put down to: a reason, or an airport.
+import text_search
 import unicode
-import ../input/names { read_name, standard_spelling }
+import ../input/names { read_name, standard_spelling, visible_part }
 import ./week { Week }
 
 // The text is empty if no reason or no airport was given.
@@ -17,6 +18,9 @@ pub fn Culprit.title(self) -> Text {
     :en_route_to(name) => "En route to {name}"
   }
 }
+
+// Case, accents and characters that can't be seen don't count in alphabetical order.
+pub fn Culprit.sort_key(self) -> Text { text_search.fold(visible_part(@title()).trim()) }
 
 // The culprits for the two kinds of minutes that can start on one flight.
 pub data Blame { at_gate: Culprit, en_route: Culprit }

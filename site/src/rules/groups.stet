@@ -1,5 +1,4 @@
 // Ranks reasons or airports by the minutes of departure delay that each one caused.
-import text_search
 import ./culprits { Blame, Culprit, blame_airports }
 import ./period { Period }
 import ./portions { Portion, knock_on_minutes, own_minutes, portions_in }
@@ -54,8 +53,7 @@ pub fn rank_groups(portions: [Portion], blames: [Blame]) -> List<Group> {
     )
   }
 
-  add_up_each(by_culprit)
-    .sorted_by(group => (-group.total(), text_search.fold(group.culprit.title())))
+  add_up_each(by_culprit).sorted_by(group => (-group.total(), group.culprit.sort_key()))
 }
 
 fn culprit_of(portion: Portion, blames: [Blame]) -> Culprit {

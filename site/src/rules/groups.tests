@@ -22,14 +22,14 @@ test "the foggy week has 14 reasons and 25 airports" {
   expect (airports.size, figures(airports[0])) == (25, "EDI 1509/5578/7087/69/109")
 }
 
-test "ties are in alphabetical order, whatever their case and accents" {
-  notes = ["Slot", "fog", "Équipage", "", "bags"]
+test "ties are in alphabetical order, whatever their case, accents and invisible characters" {
+  notes = ["Slot", "fog", "Équipage", "", "\u{200e}bags"]
   flights =
     List.filled_by(notes.size, at => Flight { ..hop("{at}", "", 0, late: 5), note: notes[at] })
   week = Week(flights, Turns {})
   groups = rank_groups(portions_in(week, whole_days(week), :started), blame_reasons(week))
   expect groups.map(it => it.culprit.title())
-    == ["bags", "Équipage", "fog", "No reason given", "Slot"]
+    == ["\u{200e}bags", "Équipage", "fog", "No reason given", "Slot"]
 }
 
 // The ticket's rules, followed for one row and one pair of flights at a time. Returns the minutes
