@@ -31,8 +31,8 @@ These are proved for any flights and turn times, whenever the calculation return
 - When shares shrink, the origins are taken from oldest to newest, and the running total of their exact shares is rounded to the nearest minute, with a half going up. Each origin gets what it adds to that rounded total.
 - The flights that are picked to be lit are just the chosen one, its ancestors and its descendants. They include each flight that its minutes are traced to, and each whose minutes are traced to it.
 - The ranking by flight lists, once each and in order of total minutes, just the delays that started in the period and cost a minute, or just those that were felt in it. Each has its own new minutes, those traced to it, and the number of flights that those fell on. The totals that were felt in a period add up to that period's delay, as do the whole week's either way.
-- For any period, started or felt, the rankings by flight, by reason and by airport add up to the same own minutes and the same knock-on minutes. Each minute is in exactly one reason's row and one airport's, and the rows are in order of total.
-- An airport is charged only with minutes from flights that left it, and for any one departure with no more than each of those lost at the gate. The gate's part of a share is the whole minute that's nearest to its exact proportion, with a half going up.
+- For any period, started or felt, the rankings by flight, by reason and by airport add up to the same own minutes and the same knock-on minutes. Each minute is in exactly one row by reason and one by airport, and the rows are in order of total.
+- An airport is charged only with minutes from flights that left from it, and for any one departure with no more than each of those lost at the gate. The gate's part of a share is the whole minute that's nearest to its exact proportion, with a half going up.
 - A reason's or an airport's delays add up to its total, largest first, and so do its parts of the hours. Each minute is under the flight that it started on, and in the hour in which the flight that it fell on was due to leave.
 - The flights that are picked to be lit for such a row are just those on the way from where any of its minutes started to where they fell, both ends included.
 - A period's summary, and each hour's totals, add up just the flights that were due to leave then.
