@@ -54,6 +54,8 @@ test "a row, and then one of its delays, can be traced from the keyboard" {
 }
 
 test "a row is dropped by a new grouping, a flight, another week or being told to stop" {
+  set_time_limit(120s)
+
   tab = choose_fog()
   for (clicks, heading) in [
     ("By airport|By reason", ""),

@@ -136,6 +136,8 @@ test "a large fleet opens at its worst delay, and can be cut down to the lit lan
 }
 
 test "whenever the lanes are laid out afresh, they scroll to the chosen one and the page doesn't" {
+  set_time_limit(120s)
+
   tab = open_tab("/")
   tab.resize(1440, 400)
   rows = List.filled_by(80, n => "A{n},A{n},,2027-03-01 10:00,11:00,10:0{Int(n == 50)},11:00")

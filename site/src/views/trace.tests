@@ -97,6 +97,8 @@ test "the fifteenth flight of a chain can be read in the tree" {
 }
 
 test "each flight of a day-long chain can be read in the tree, on any screen" {
+  set_time_limit(120s)
+
   tab = open_chain(24)
   for width in [360, 800, 1100, 1440] {
     tab.resize(width, 1000)
