@@ -48,6 +48,18 @@ The proofs begin with a sheet's rows, and end with the values that the views are
 - Handing the open flights, turn times, period and chosen flight or row to the calculation, keeping or dropping a chosen row, and all that the page draws. Page tests compare its figures, bars and lines with mornings that were worked out by hand, and try a week of 10,000 flights, with and without a different note on each. Zooming with Ctrl and the wheel has no test, since a test's wheel comes without the Ctrl.
 - That the calculation returns. It checks as it runs that no number overflows and that each position is in the week, and would stop if either failed.
 
+## Several crews
+
+- A crew cell names any number of crews, separated by "/" or "+", as in X/Y or X + Y. So **a crew's own name can't have a slash or a plus in it**. An aircraft's cell isn't split.
+- A name that's repeated in a cell counts once. A separator with nothing beside it adds no crew, and nor does a name that counts as blank, such as the TBD in X/TBD.
+- Each crew is followed from its own last flight, whoever it flies with, and needs the crews' turn time. The order in which a cell lists them changes no figure.
+- The panel has a line for each crew, and each thing to check names one. The table and the flights' download join them with "/". The panel, the table and the download keep the cell's order.
+
+The ticket left these open:
+
+- **N/A** and #N/A have a slash, and still mean no crew, alone or among names. So X/N/A is just X, and rows that end that way aren't connected by crews called N and A. Two crews that really are called N and A can be written N+A or N / A, and the table and the download have N / A, so that it opens again.
+- **Of late crews that were ready in the same minute,** the one that arrived later against its plan is credited, and then the one whose name sorts first. Only that one is marked in the panel, even if the others came off the same flight. A tie with the plane still goes to the plane.
+
 ## Reasons and airports
 
 - A **reason** is the note of the flight on which the minutes started, at the gate or en route. Case, extra spaces, line breaks and invisible characters don't tell two apart. It's shown on one line, with one space between words, as it's written on the week's first flight to leave with it. A note that would count as blank for an airport goes under "No reason given", as does one that says just that.
@@ -65,7 +77,7 @@ The proofs begin with a sheet's rows, and end with the values that the views are
 - Leaving early counts as no delay. A flight that left more than 60 minutes early is listed among the things to check, since its actual departure may be on the wrong day. With no date on that time, a delay of 23 hours or more can still go unnoticed.
 - A night on the ground absorbs delay as any other ground time does.
 - A period is whole hours, and a flight belongs to the hour in which it was due to leave.
-- A flight has one crew, or none. Two flights of a plane or crew that overlap, or were flown out of their planned order, pass on nothing, and the page points them out.
+- Two flights of a plane or crew that overlap, or were flown out of their planned order, pass on nothing, and the page points them out.
 - Flight numbers, aircraft, crews and airports are shown in capitals. Case, extra spaces and invisible characters don't tell two apart, but accents and punctuation do. An aircraft, crew or airport counts as blank if it has no letter or digit, or is N/A, #N/A or NULL. So does an aircraft or a crew that's just TBD, TBA or TBC, though an airport or a flight number may be any of those three. A row with no aircraft is left out and listed.
 - Dates are written as 2027-01-05, since 05/01/2027 could be either of two days. Times are all on one clock, or all have offsets and are shown in UTC. A time with no date is from 3 hours before to under 21 hours after the one it follows.
 - A row is left out, and listed, if it's canceled, repeated, unreadable or over 31 days from the middle of the rest. So is a flight that has left and not landed, whose delay is therefore in no total. Blank rows are skipped.
