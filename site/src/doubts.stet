@@ -19,8 +19,8 @@ pub fn doubts_about(week: Week) -> List<Text> {
       )
     }
 
-    for (resource, name) in [(Resource.plane, flight.aircraft), (Resource.crew, flight.crew)] {
-      if name.is_empty() { continue }
+    crews = flight.crews.map(name => (Resource.crew, name))
+    for (resource, name) in [(Resource.plane, flight.aircraft)] + crews {
       if last_of.get((resource, name)) is some(last)
           and doubt(week.legs[last].flight, flight) is some(why) {
         doubts.push("{words.name(flight)}: {resource.name} {name} {why}")

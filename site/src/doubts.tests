@@ -1,6 +1,7 @@
 import ./input/sheet { read_sheet }
 import ./rules/examples { Drawn, hop }
 import ./rules/period { day }
+import ./rules/split { Inbound }
 import ./rules/week { Turns }
 
 // The doubts follow each plane and crew for themselves, so they could part ways with the week.
@@ -12,11 +13,14 @@ test "just the connections that weren't made, or can't have been planned, are po
   for at, leg in week.legs {
     (flight, before) = (leg.flight, week.legs[..at])
     plane_has_flown = before.any(it => it.flight.aircraft == flight.aircraft)
-    crew_has_flown = flight.crew != "" and before.any(it => it.flight.crew == flight.crew)
-    for (name, inbound, has_flown) in [
+    var followed: List<(Text, Inbound?, Bool)> = [
       ("plane {flight.aircraft}", leg.plane, plane_has_flown),
-      ("crew {flight.crew}", leg.crew, crew_has_flown),
-    ] {
+    ]
+    for nth, crew in flight.crews {
+      followed.push(("crew {crew}", leg.crews[nth], before.any(it => it.flight.crews.has(crew))))
+    }
+
+    for (name, inbound, has_flown) in followed {
       start = "{words.name(flight)}: {name} "
       if inbound is none and has_flown { expected.push((start, "so it passes on no delay.")) }
       if inbound is some(came)
@@ -57,7 +61,8 @@ test "no wait for a plane or a crew is called new unless it's pointed out" (draw
   doubts = doubts_about(week)
   for leg in week.legs {
     (due, left) = (leg.flight.planned.departure, leg.flight.actual.departure)
-    ready = max(leg.plane?.ready else due, leg.crew?.ready else due)
+    var ready = leg.plane?.ready else due
+    for crew in leg.crews { ready = max(ready, crew?.ready else due) }
     if min(ready, left) - due > leg.split.inherited {
       expect doubts.any(it => it.starts_with("{words.name(leg.flight)}: "))
     }
@@ -84,7 +89,7 @@ test "each flight that left over an hour early is pointed out for it once, and n
 
     planned = "{written(due, true)},{words.clock(due + 60)}"
     actual = "{written(due - early, has_date)},{words.clock(due - early + 60)}"
-    text += "\n{flight.number},{flight.aircraft},{flight.crew},{planned},{actual}"
+    text += "\n{flight.number},{flight.aircraft},{flight.crews.join("/")},{planned},{actual}"
     if early > 60 {
       expected.push("{words.name(flight)}: left {early.with_commas()} minutes early")
     }

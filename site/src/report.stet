@@ -50,7 +50,7 @@ pub fn flight_rows(week: Week, period: Period) -> List<FlightRow> {
       due: flight.planned.departure,
       route: words.route(flight),
       aircraft: flight.aircraft,
-      crew: flight.crew,
+      crew: flight.crews.join("/"),
       delay: flight.delay(),
       inherited: leg.split.inherited,
       via: leg.split.source?.resource.name else "",
@@ -99,7 +99,7 @@ fn headed_cells(week: Week, leg: Leg, is_utc: Bool) -> List<(Text, Text)> {
   [
     ("flight", flight.number),
     ("aircraft", flight.aircraft),
-    ("crew", flight.crew),
+    ("crew", flight.crews.join("/")),
     ("from", flight.from),
     ("to", flight.to),
     ("planned departure", stamp(flight.planned.departure, is_utc)),

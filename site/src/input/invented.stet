@@ -55,10 +55,11 @@ pub fn invent_week(story: Story) -> List<Flight> {
         arrival: midnight + usual.planned.arrival,
       }
 
-      ready = max(ready_at.get(usual.aircraft) else 0, ready_at.get(usual.crew) else 0)
-      flight = fly(edit rng, Flight { ..usual, planned }, ready, weather)
+      var ready = ready_at.get(usual.aircraft) else 0
+      for crew in usual.crews { ready = max(ready, ready_at.get(crew) else 0) }
+      flight = fly(edit rng, Flight { ..copy usual, planned }, ready, weather)
       ready_at[flight.aircraft] = flight.actual.arrival + 30
-      ready_at[flight.crew] = flight.actual.arrival + 25
+      for crew in flight.crews { ready_at[crew] = flight.actual.arrival + 25 }
       flights.push(flight)
     }
   }

@@ -6,7 +6,7 @@ test "an invented week could really have been flown" (story: Story) {
 
   var last_of = Map<Text, Flight>()
   for flight in flights {
-    for name in [flight.aircraft, flight.crew] {
+    for name in [flight.aircraft] + flight.crews {
       if last_of.get(name) is some(last) { expect last.precedes(flight) and last.to == flight.from }
       last_of[name] = flight
     }

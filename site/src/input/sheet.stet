@@ -78,7 +78,7 @@ spec fn has_no_repeats(flights: [Flight]) -> Bool {
 }
 
 spec fn has_no_marks(flight: Flight) -> Bool {
-  not names_nothing(flight.aircraft) and (flight.crew == "" or not names_nothing(flight.crew))
+  not names_nothing(flight.aircraft) and every name in flight.crews { not names_nothing(name) }
 }
 
 spec fn names_nothing(name: Str) -> Bool {
@@ -90,7 +90,9 @@ pub proof fn no_mark_connects_flights(text: Str, turns: Turns) {
   claim if read_sheet(text) returns sheet and Week(sheet.flights, turns) returns week {
     every leg in week.legs {
       (leg.plane is none or not names_nothing(leg.flight.aircraft))
-        and (leg.crew is none or not names_nothing(leg.flight.crew))
+        and every nth, crew in leg.crews {
+          crew is none or not names_nothing(leg.flight.crews[nth])
+        }
     }
   }
 }
@@ -221,7 +223,7 @@ fn read_row(written: WrittenRow, columns: [Column?]) -> Row {
   flight = Flight {
     number: standard_spelling(needed(cells, :flight)),
     aircraft: assignment_in(cells, :aircraft) else fail lacks(:aircraft),
-    crew: assignment_in(cells, :crew) else "",
+    crews: if assignment_in(cells, :crew) is some(name) { [name] } else { [] },
     from: name_in(cells, :from) else "",
     to: name_in(cells, :to) else "",
     planned,

@@ -17,7 +17,7 @@ test "columns are found by their usual names, in any order and with any separato
   flight = Flight {
     number: "F1",
     aircraft: "G-ABC",
-    crew: "C1",
+    crews: ["C1"],
     from: "EDI",
     to: "BHD",
     note: "Fog",
@@ -30,7 +30,7 @@ test "columns are found by their usual names, in any order and with any separato
 
 test "empty cells keep their place between tabs" {
   sheet = read_sheet("{headings}\nF1,A,,1970-01-01 06:00,07:00,06:10,07:05".replace(",", "\t"))
-  expect sheet.flights.map(it => (it.crew, it.delay())) == [("", 10)]
+  expect sheet.flights.map(it => (it.crews.size, it.delay())) == [(0, 10)]
 }
 
 test "local times with offsets are moved to UTC" {
@@ -234,7 +234,8 @@ test "a no-break space or an accented capital doesn't make another plane or crew
     F1,G-ABC,Müller,1970-01-01 06:00,07:00,06:50,07:50
     F2,G-ABC\u{a0},MÜLLER,1970-01-01 07:30,08:30,08:20,09:20
     """)
-  expect sheet.flights.map(it => "{it.aircraft}/{it.crew}") == ["G-ABC/MÜLLER", "G-ABC/MÜLLER"]
+  expect sheet.flights.map(it => "{it.aircraft}/{it.crews.join(",")}")
+    == ["G-ABC/MÜLLER", "G-ABC/MÜLLER"]
 }
 
 // Ways to write a name that a reader wouldn't take for another.
@@ -258,7 +259,7 @@ test "a name is the same however it's spelled, in each column that has one" (
 
   row = "{name},{name},{name},1970-01-01 06:00,07:00,06:10,07:05,{name},{name}"
   flight = read_sheet("{headings},from,to\n{row}").flights[0]
-  for read in [flight.number, flight.aircraft, flight.crew, flight.from, flight.to] {
+  for read in [flight.number, flight.aircraft, flight.crews.join(","), flight.from, flight.to] {
     expect read == "ZOË 7"
   }
 }
@@ -270,7 +271,7 @@ test "no kind of space around a cell changes it" {
 }
 
 test "a dash isn't a crew" {
-  expect read_sheet("{headings}\n{good_row.replace("X", "-")}").flights[0].crew == ""
+  expect read_sheet("{headings}\n{good_row.replace("X", "-")}").flights[0].crews == []
 }
 
 test "a mark for nothing is read as an empty cell, in each column that connects flights" {
@@ -283,7 +284,7 @@ test "a mark for nothing is read as an empty cell, in each column that connects 
 test "one letter or digit makes a name, and a flight's number can be a mere mark" {
   crew = each("7", "李", "NA", "-A")
   row = "-,A,{crew},1970-01-01 06:00,07:00,06:10,07:05"
-  expect read_sheet("{headings}\n{row}").flights.map(it => it.crew) == [crew]
+  expect read_sheet("{headings}\n{row}").flights.map(it => it.crews) == [[crew]]
 }
 
 fn legs_of(text: Str) -> List<Leg> { Week(read_sheet(text).flights, Turns {}).legs }
@@ -297,7 +298,7 @@ test "flights with TBD for a crew pass no delay to each other, though TBD1 is a 
     B,M,{second},2027-03-01 09:30,10:30,10:30,11:30
     """)
   expect (legs[1].split.inherited_by(:crew), legs[1].split.new) == (by_crew, new)
-  expect legs.map(leg => leg.flight.crew[..]) == crews
+  expect legs.map(leg => leg.flight.crews.join(",")) == crews.map(it => "{it}")
 }
 
 test "TBA is no aircraft, but TBC and TBD are airports" {
@@ -354,7 +355,7 @@ test "a mark for no aircraft or no crew is as good as a blank, and a name that h
   sheet = read_sheet(marked)
   expect sheet == read_sheet(blanked)
   expect sheet.flights.size == drawn.count(it => it.0 is :name(_))
-  expect sheet.flights.count(it => it.crew != "") == drawn.count(it => it is (:name(_), :name(_)))
+  expect sheet.flights.count(it => it.crews != []) == drawn.count(it => it is (:name(_), :name(_)))
 }
 
 test "an airport or a flight's number may be TBD, TBA or TBC" (capitals: u8) {

@@ -67,7 +67,7 @@ fn assign_crews(edit trips: List<Trip>) {
     if crew == duties.size { duties.push(Duty { back_at: 0, trips: 0 }) }
 
     duties[crew] = Duty { back_at: trip.back.planned.arrival, trips: duties[crew].trips + 1 }
-    trip.out.crew = "C{(crew + 1).zero_pad(2)}"
-    trip.back.crew = trip.out.crew
+    trip.out.crews = ["C{(crew + 1).zero_pad(2)}"]
+    trip.back.crews = trip.out.crews
   }
 }

@@ -1,11 +1,12 @@
 import ./flight { Flight, Times }
 
 // A flight that's planned to take an hour. It leaves `late`, and loses `en_route` more on the way.
-pub fn hop(aircraft: Str, crew: Str, departure: Int, late: Int = 0, en_route: Int = 0) -> Flight {
+// Its crews have spaces between them.
+pub fn hop(aircraft: Str, crews: Str, departure: Int, late: Int = 0, en_route: Int = 0) -> Flight {
   Flight {
     number: "{aircraft}{departure}",
     aircraft,
-    crew,
+    crews: crews.words().list().map(name => "{name}"),
     planned: Times { departure, arrival: departure + 60 },
     actual: Times { departure: departure + late, arrival: departure + 60 + late + en_route },
   }
@@ -33,12 +34,19 @@ type Name = a | b | c
 type Lateness = Int where -20 <= it <= 150
 
 // There are few names and hours to draw from, so that flights connect, overlap and tie.
-pub data Drawn { aircraft: Name, crew: Name?, slot: u8, late: Lateness, en_route: Lateness }
+pub data Drawn {
+  aircraft: Name,
+  crews: (Name?, Name?, Name?),
+  slot: u8,
+  late: Lateness,
+  en_route: Lateness,
+}
 
 pub fn Drawn.flight(self) -> Flight {
+  crews = Set.of([@crews.0, @crews.1, @crews.2].filter_map(it => it?.name))
   hop(
     @aircraft.name,
-    @crew?.name else "",
+    crews.map(name => "{name}").join(" "),
     Int(@slot) % 16 * 50,
     late: @late,
     en_route: @en_route / 4,

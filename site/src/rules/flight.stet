@@ -5,11 +5,11 @@ pub type Minute = Int
 
 pub data Times { departure: Minute, arrival: Minute } where departure < arrival
 
-// The crew, the airports and the note are empty if they aren't known.
+// The crews, the airports and the note are empty if they aren't known.
 pub data Flight {
   number: Text,
   aircraft: Text,
-  crew: Text = "",
+  crews: List<Text> = [],
   from: Text = "",
   to: Text = "",
   planned: Times,

@@ -6,6 +6,7 @@ pub type Resource = plane | crew
 // How a plane or a crew came off its previous flight.
 pub data Inbound {
   resource: Resource,
+  name: Text,
   leg: Size,      // The previous flight's position in the week.
   late: Int,      // How late that flight arrived.
   ready: Minute,  // The earliest that it could have left again.
@@ -15,12 +16,13 @@ pub data Inbound {
 // arrived on time would be blamed for a turn that was too tight from the start.
 pub fn inbound(
   resource: Resource,
+  name: Str,
   leg: Size,
   previous: Flight,
   next: Flight,
   turn: Size,
 ) -> Inbound {
-  claim result.resource == resource and result.leg == leg
+  claim result.resource == resource and result.name == name and result.leg == leg
   claim result.late == landed_late(previous) and result.ready == ready_at(previous, next, turn)
 
   // If the timetable could be flown at all, an arrival holds up the next flight by no more than it
@@ -31,7 +33,7 @@ pub fn inbound(
 
   planned_ground = max(0, next.planned.departure - previous.planned.arrival)
   ready = previous.actual.arrival + min(turn, planned_ground)
-  Inbound { resource, leg, late: previous.arrival_delay(), ready }
+  Inbound { resource, name, leg, late: previous.arrival_delay(), ready }
 }
 
 pub spec fn landed_late(flight: Flight) -> Int {
@@ -52,19 +54,21 @@ pub fn Split.inherited_by(self, resource: Resource) -> Int {
   if @source?.resource == resource { @inherited } else { 0 }
 }
 
-pub fn split(flight: Flight, plane: Inbound?, crew: Inbound?) -> Split {
-  claim is_fair(result, flight, plane, crew)
+pub fn split(flight: Flight, plane: Inbound?, crews: [Inbound?]) -> Split {
+  claim is_fair(result, flight, plane, crews)
 
-  delay = flight.delay()
-  last = ready_last(plane, crew)
-    else return Split { inherited: 0, new: delay, absorbed: 0, source: none }
+  var last = if_late(plane), worst_arrival = plane?.late else 0, felt = passed_on(plane, flight)
+  for crew in crews {
+    last = ready_last(last, if_late(crew))
+    worst_arrival = max(worst_arrival, crew?.late else 0)
+    felt = max(felt, passed_on(crew, flight))
+  }
+
   inherited = passed_on(last, flight)
-  worst_arrival = max(plane?.late else 0, crew?.late else 0)
-
   Split {
     inherited,
-    new: delay - inherited,
-    absorbed: worst_arrival - max(passed_on(plane, flight), passed_on(crew, flight)),
+    new: flight.delay() - inherited,
+    absorbed: worst_arrival - felt,
     source: if inherited > 0 { last } else { none },
   }
 }
@@ -76,11 +80,16 @@ fn passed_on(arrival: Inbound?, flight: Flight) -> Int {
   min(wait, min(flight.delay(), came.late))
 }
 
-// Of those that arrived late, returns the one that was ready last. A tie goes to the plane.
-fn ready_last(plane: Inbound?, crew: Inbound?) -> Inbound? {
-  late_plane = if_late(plane) else return if_late(crew)
-  late_crew = if_late(crew) else return late_plane
-  if late_crew.ready > late_plane.ready { late_crew } else { late_plane }
+// A tie goes to the plane. One between crews mustn't depend on which the sheet listed first.
+fn ready_last(first: Inbound?, second: Inbound?) -> Inbound? {
+  one = first else return second
+  other = second else return first
+  if precedence(other) < precedence(one) { second } else { first }
+}
+
+// The least comes first.
+fn precedence(came: Inbound) -> (Int, Bool, Int, Str) {
+  (-came.ready, came.resource == :crew, -came.late, came.name)
 }
 
 fn if_late(arrival: Inbound?) -> Inbound? {
@@ -88,23 +97,37 @@ fn if_late(arrival: Inbound?) -> Inbound? {
 }
 
 // The rules that every departure's split keeps.
-pub spec fn is_fair(parts: Split, flight: Flight, plane: Inbound?, crew: Inbound?) -> Bool {
+pub spec fn is_fair(parts: Split, flight: Flight, plane: Inbound?, crews: [Inbound?]) -> Bool {
+  arrivals = [plane] + crews
   delay = max(0, flight.actual.departure - flight.planned.departure)
   adds_up = parts.inherited + parts.new == delay
-  felt = max(held_up_by(plane, flight), held_up_by(crew, flight))
-  rest_is_absorbed = felt + parts.absorbed == max(plane?.late else 0, crew?.late else 0)
-  credited = if plane is some(p) and p.late > 0 {
-    if crew is some(c) and c.late > 0 and c.ready > p.ready { crew } else { plane }
+  felt = arrivals.map(it => held_up_by(it, flight)).max() else 0
+  worst = arrivals.map(it => it?.late else 0).max() else 0
+  rest_is_absorbed = felt + parts.absorbed == worst
+  is_counted_once = if worst == 0 {
+    parts.inherited == 0
   } else {
-    crew
+    any credited in arrivals {
+      is_credited(credited, arrivals)
+        and parts.inherited == held_up_by(credited, flight)
+        and (parts.source is none or parts.source == credited)
+    }
   }
 
-  is_counted_once = parts.inherited == held_up_by(credited, flight)
+  adds_up and rest_is_absorbed and is_counted_once
+}
 
-  adds_up
-    and rest_is_absorbed
-    and is_counted_once
-    and (parts.source is none or parts.source == credited)
+// It arrived late, and no other that did has a better claim.
+spec fn is_credited(arrival: Inbound?, arrivals: [Inbound?]) -> Bool {
+  arrival is some(came) and came.late > 0 and every other in arrivals {
+    if other is some(rival) and rival.late > 0 { not outranks(rival, came) }
+  }
+}
+
+spec fn outranks(one: Inbound, other: Inbound) -> Bool {
+  if one.ready != other.ready { return one.ready > other.ready }
+  if one.resource != other.resource { return one.resource == :plane }
+  one.late > other.late or (one.late == other.late and one.name < other.name)
 }
 
 spec fn held_up_by(arrival: Inbound?, flight: Flight) -> Int {
@@ -114,10 +137,10 @@ spec fn held_up_by(arrival: Inbound?, flight: Flight) -> Int {
 }
 
 // Nobody is blamed for more minutes than they arrived late, or for any after they were ready.
-pub proof fn nobody_is_blamed_unfairly(flight: Flight, plane: Inbound?, crew: Inbound?) {
-  spec parts = split(flight, plane, crew)
+pub proof fn nobody_is_blamed_unfairly(flight: Flight, plane: Inbound?, crews: [Inbound?]) {
+  spec parts = split(flight, plane, crews)
   claim if parts.source is some(blamed) {
-    (blamed == plane or blamed == crew)
+    (blamed == plane or crews.has(blamed))
       and 0 < parts.inherited <= blamed.late
       and flight.planned.departure + parts.inherited <= blamed.ready
   }
@@ -125,9 +148,9 @@ pub proof fn nobody_is_blamed_unfairly(flight: Flight, plane: Inbound?, crew: In
 
 // Minutes are only called absorbed if a plane or a crew landed at least that much later than it
 // kept the flight waiting.
-pub proof fn no_wait_is_called_absorbed(flight: Flight, plane: Inbound?, crew: Inbound?) {
-  spec absorbed = split(flight, plane, crew).absorbed
-  claim absorbed == 0 or any arrival in [plane, crew] {
+pub proof fn no_wait_is_called_absorbed(flight: Flight, plane: Inbound?, crews: [Inbound?]) {
+  spec absorbed = split(flight, plane, crews).absorbed
+  claim absorbed == 0 or any arrival in [plane] + crews {
     arrival is some(it)
       and min(it.ready, flight.actual.departure) - flight.planned.departure + absorbed <= it.late
   }

@@ -4,11 +4,9 @@ import ./examples { hop }
 // planned for minute 110 has no slack.
 fn outcome(late: Int, plane: Flight? = none, crew: Flight? = none) -> (Int, Int, Int, Resource?) {
   flight = hop("A", "x", 200, late: late)
-  parts = split(
-    flight,
-    plane.map(previous => inbound(:plane, 0, previous, flight, 30)),
-    crew.map(previous => inbound(:crew, 1, previous, flight, 30)),
-  )
+  parts = split(flight, plane.map(previous => inbound(:plane, "A", 0, previous, flight, 30)), [
+    crew.map(previous => inbound(:crew, "x", 1, previous, flight, 30)),
+  ])
   (parts.inherited, parts.new, parts.absorbed, parts.source?.resource)
 }
 
@@ -46,5 +44,5 @@ test "a flight that arrived on time passes nothing on, however tight the timetab
 test "a turn takes the usual time, or as little as the timetable allowed" {
   (planned_turn, needed) = each((31, 30), (30, 30), (29, 29), (1, 1), (0, 0), (-10, 0))
   (previous, next) = (hop("A", "x", 0, late: 40), hop("A", "x", 60 + planned_turn, late: 90))
-  expect inbound(:plane, 0, previous, next, 30).ready == 100 + needed
+  expect inbound(:plane, "A", 0, previous, next, 30).ready == 100 + needed
 }

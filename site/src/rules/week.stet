@@ -14,15 +14,16 @@ pub type TurnMinutes = Int where 0 <= it <= 600, "Enter from 0 to 600 minutes."
 pub data Turns { plane: TurnMinutes = 30, crew: TurnMinutes = 25 }
 pub Turns is Json
 
-// A flight, and what's been worked out about it. `shares` says whose minutes it inherited.
+// A flight, and what's been worked out about it. `crews` has an entry for each of the flight's, in
+// their order, and `shares` says whose minutes it inherited.
 pub type Leg {
   pub readonly flight: Flight,
   pub readonly plane: Inbound?,
-  pub readonly crew: Inbound?,
+  pub readonly crews: List<Inbound?>,
   pub readonly split: Split,
   pub readonly shares: List<Share>,
 }
-  claim is_fair(@split, @flight, @plane, @crew)
+  claim is_fair(@split, @flight, @plane, @crews)
   claim @shares.sum(it => it.minutes) == @split.inherited
   claim has_each_origin_once(@shares) and are_oldest_first(@shares)
 
@@ -45,24 +46,28 @@ spec fn left_in_order(first: Flight, second: Flight) -> Bool {
   }
 }
 
-// A leg's plane and its crew each come from the last flight that they left on before it.
+// A leg's plane and each of its crews come from the last flight that they left on before it,
+// whoever else was on that one.
 spec fn is_connected(before: [Leg], leg: Leg, turns: Turns) -> Bool {
   flight = leg.flight
   by_plane = before.find_last_where(it => it.flight.aircraft == flight.aircraft)
-  by_crew = before.find_last_where(it => it.flight.crew == flight.crew)
 
-  came_off(leg.plane, :plane, before, by_plane, flight, turns.plane)
-    and if flight.crew == "" {
-      leg.crew is none
-    } else {
-      came_off(leg.crew, :crew, before, by_crew, flight, turns.crew)
+  came_off(leg.plane, :plane, flight.aircraft, before, by_plane, flight, turns.plane)
+    and leg.crews.size == flight.crews.size
+    and every nth, name in flight.crews {
+      came_off(leg.crews[nth], :crew, name, before, last_flown_by(name, before), flight, turns.crew)
     }
+}
+
+spec fn last_flown_by(crew: Str, legs: [Leg]) -> Int? {
+  legs.find_last_where(it => it.flight.crews.has(crew))
 }
 
 // There's a connection just when the last flight is an earlier one, and it has that flight's times.
 spec fn came_off(
   found: Inbound?,
   resource: Resource,
+  name: Str,
   before: [Leg],
   last: Int?,
   flight: Flight,
@@ -74,6 +79,7 @@ spec fn came_off(
 
   is_earlier(previous, flight)
     and came.resource == resource
+    and came.name == name
     and came.leg == at
     and came.late == landed_late(previous)
     and came.ready == ready_at(previous, flight, turn)
@@ -164,42 +170,47 @@ pub fn Week.new(flights: [Flight], turns: Turns) -> Week {
       last_of_plane.get(name) == legs.find_last_where(it => it.flight.aircraft == name)
     }
 
-    invariant not last_of_crew.has("") and every name: Text {
-      name == "" or last_of_crew.get(name) == legs.find_last_where(it => it.flight.crew == name)
-    }
+    invariant every name: Text { last_of_crew.get(name) == last_flown_by(name, legs) }
 
-    plane = connect(:plane, legs, last_of_plane.get(flight.aircraft), flight, turns.plane)
-    crew = connect(:crew, legs, last_of_crew.get(flight.crew), flight, turns.crew)
-    legs.push(next_leg(legs, flight, plane, crew))
+    plane = connect(:plane, flight.aircraft, legs, last_of_plane, flight, turns.plane)
+    crews = flight.crews.map(name => connect(:crew, name, legs, last_of_crew, flight, turns.crew))
+    legs.push(next_leg(legs, flight, plane, crews))
     last_of_plane[flight.aircraft] = at
-    if not flight.crew.is_empty() { last_of_crew[flight.crew] = at }
+    for name in flight.crews { last_of_crew[name] = at }
   }
 
   Week { legs, turns }
 }
 
 // Flights that overlap, or were flown out of their planned order, aren't connected.
-fn connect(resource: Resource, legs: [Leg], last: Size?, flight: Flight, turn: Size) -> Inbound? {
-  previous = try last
+fn connect(
+  resource: Resource,
+  name: Str,
+  legs: [Leg],
+  last_of: Map<Text, Size>,
+  flight: Flight,
+  turn: Size,
+) -> Inbound? {
+  previous = try last_of.get(name)
   if not legs[previous].flight.precedes(flight) { return none }
-  inbound(resource, previous, legs[previous].flight, flight, turn)
+  inbound(resource, name, previous, legs[previous].flight, flight, turn)
 }
 
-fn next_leg(legs: [Leg], flight: Flight, plane: Inbound?, crew: Inbound?) -> Leg {
+fn next_leg(legs: [Leg], flight: Flight, plane: Inbound?, crews: [Inbound?]) -> Leg {
   proved require every at in 0..legs.size { looks_back(legs, at, legs[at]) }
-  proved require every arrival in [plane, crew] {
+  proved require every arrival in [plane] + crews {
     if arrival is some(came) {
       legs.get(came.leg) is some(previous) and came.late == landed_late(previous.flight)
     }
   }
 
-  parts = split(flight, plane, crew)
+  parts = split(flight, plane, crews)
   shares = match parts.source {
     some(source) => hand_down(legs[source.leg], source.leg, parts.inherited)
     none => List<Share>()
   }
 
-  Leg { flight, plane, crew, split: parts, shares }
+  Leg { flight, plane, crews, split: parts, shares }
 }
 
 // A flight lands with the minutes that it inherited, and those that it lost itself.
@@ -217,16 +228,22 @@ fn hand_down(parent: Leg, at: Size, inherited: Int) -> List<Share> {
 }
 
 // The brief's rule for a late plane and a late crew, in terms of nothing but the flights' times.
-pub proof fn the_last_ready_is_credited(week: Week, at: Size, by_plane: Size, by_crew: Size) {
+pub proof fn the_last_ready_is_credited(
+  week: Week,
+  at: Size,
+  name: Text,
+  by_plane: Size,
+  by_crew: Size,
+) {
   require by_plane < at and by_crew < at and at < week.legs.size
 
   spec legs = week.legs
   spec (flight, parts) = (legs[at].flight, legs[at].split)
   spec (plane, crew) = (legs[by_plane].flight, legs[by_crew].flight)
 
-  require plane.aircraft == flight.aircraft and crew.crew == flight.crew and flight.crew != ""
+  require plane.aircraft == flight.aircraft and crew.crews.has(name) and flight.crews == [name]
   require every between in by_plane + 1..at { legs[between].flight.aircraft != flight.aircraft }
-  require every between in by_crew + 1..at { legs[between].flight.crew != flight.crew }
+  require every between in by_crew + 1..at { not legs[between].flight.crews.has(name) }
   require is_earlier(plane, flight) and landed_late(plane) > 0
   require is_earlier(crew, flight) and landed_late(crew) > 0
 

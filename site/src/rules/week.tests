@@ -58,10 +58,65 @@ test "a plane or a crew comes from the last flight that it flew" (drawn: List<Dr
     flight = leg.flight
     expect legs[..at].all(it => it.flight.actual.departure <= flight.actual.departure)
     by_plane = legs[..at].find_last_where(it => it.flight.aircraft == flight.aircraft)
-    by_crew = legs[..at].find_last_where(it => it.flight.crew == flight.crew and flight.crew != "")
-    for (found, expected) in [(leg.plane, by_plane), (leg.crew, by_crew)] {
+    expect leg.crews.size == flight.crews.size
+    by_crews = List.filled_by(leg.crews.size, nth => {
+      (leg.crews[nth], legs[..at].find_last_where(it => it.flight.crews.has(flight.crews[nth])))
+    })
+
+    for (found, expected) in [(leg.plane, by_plane)] + by_crews {
       is_connected = expected is some(previous) and legs[previous].flight.precedes(flight)
       expect found?.leg == if is_connected { expected } else { none }
     }
   }
+}
+
+test "crews that part ways each take their delay along" {
+  flights = [
+    hop("A", "x y", 0, late: 60),
+    hop("B", "x z", 90, late: 55),
+    hop("C", "w y", 120, late: 35),
+    hop("D", "z", 180, late: 50),
+  ]
+  legs = Week(flights, Turns {}).legs
+  expect legs.map(leg => leg.split.source?.name else "") == ["", "x", "y", "z"]
+  expect legs.map(leg => leg.split.inherited_by(:crew)) == [0, 55, 25, 50]
+  expect legs[3].shares == [Share { origin: 0, minutes: 50 }]
+}
+
+// x lands 90 late and is ready at 175, with 20 to pass on. y lands 40 late and is ready at 185.
+test "of two late crews, the one that was ready last is credited, and the worse one absorbs" {
+  (x, y) = (hop("A", "x", 0, late: 90), hop("B", "y", 60, late: 40))
+  expect last_split([x, y, hop("C", each("x y", "y x"), 155, late: 35)]) == (0, 30, 5, 60)
+}
+
+fn credited(flights: [Flight]) -> Text? {
+  Week(flights, Turns {}).legs[flights.size - 1].split.source?.name
+}
+
+test "crews that are ready together go by lateness and then by name, and after the plane" {
+  next = hop("C", each("x y", "y x"), 150, late: 60)
+  expect credited([hop("A", "x", 30, late: 60), hop("B", "y", 0, late: 90), next]) == "y"
+  expect credited([hop("A", "y", 0, late: 90), hop("B", "x", 0, late: 90), next]) == "x"
+  expect credited([hop("A", "y x", 0, late: 90), next]) == "x"
+  expect credited([hop("A", "y x", 0, late: 90), hop("C", "", 25, late: 60), next]) == "C"
+}
+
+test "the order of a flight's crews changes no figure" (drawn: List<(Drawn, u8, Bool)>) {
+  shuffled = drawn.map(((one, places, is_reversed)) => {
+    var flight = one.flight()
+    flight.crews.rotate_left(Int(places) % (flight.crews.size + 1))
+    if is_reversed { flight.crews.reverse() }
+    flight
+  })
+
+  expect Week(shuffled, Turns {}).legs.map(leg => (leg.split, leg.shares))
+    == Week(drawn.map(it => it.0.flight()), Turns {}).legs.map(leg => (leg.split, leg.shares))
+}
+
+test "a crew's connections are the same as if it flew alone" (drawn: List<Drawn>) {
+  crew = each("a", "b", "c")
+  flights = drawn.map(it => it.flight())
+  alone = flights.map(it => Flight { ..it, crews: it.crews.filter(name => name == crew) })
+  expect Week(flights, Turns {}).legs.map(leg => leg.crews.filter(it => it?.name == crew))
+    == Week(alone, Turns {}).legs.map(leg => leg.crews.filter(it => it is not none))
 }

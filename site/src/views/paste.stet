@@ -103,7 +103,7 @@ fn progress(sheet: Sheet) -> Text {
   if sheet.flights.is_empty() { return "No flights yet." }
 
   var report = "Found {sheet.flights.size.with_noun("flight", "flights")}."
-  crewless = sheet.flights.count(flight => flight.crew.is_empty())
+  crewless = sheet.flights.count(flight => flight.crews.is_empty())
   if crewless > 0 {
     report += " {crewless.with_noun("has", "have")} no crew to follow."
   }

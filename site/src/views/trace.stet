@@ -31,7 +31,12 @@ pub view Trace() {
           <h3>"Its plane and crew"</h3>
           <ul class="inbounds">
             <Arrival leg={leg} resource={:plane} name={leg.flight.aircraft} inbound={leg.plane}/>
-            <Arrival leg={leg} resource={:crew} name={leg.flight.crew} inbound={leg.crew}/>
+            for nth, name in leg.flight.crews key nth {
+              <Arrival leg={leg} resource={:crew} name={name} inbound={leg.crews[nth]}/>
+            }
+            if leg.flight.crews.is_empty() {
+              <li class="crew"><Icon name={icons.users}/><span>"No crew was given."</span></li>
+            }
           </ul>
           if not leg.shares.is_empty() { <Origins leg={leg}/> }
         </div>
@@ -73,8 +78,6 @@ view Arrival(leg: Leg, resource: Resource, name: Str, inbound: Inbound?) {
         if came.late > 0 { ", {words.minutes(came.late)} late" } else { " on time" }
         ", ready at {words.clock_seen_from(came.ready, leg.flight.planned.departure)}. "
         if leg.split.source == came { <span class="badge">"Credited"</span> }
-      } else if name.is_empty() {
-        "No crew was given."
       } else {
         <b>{name}</b> " has no earlier flight to connect from."
       }
