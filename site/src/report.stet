@@ -1,6 +1,7 @@
 // The results as a row for each flight or each cause, to show in a table or to save.
 import csv
 import fields
+import ./input/names { join_crews }
 import ./rules/flight { Minute }
 import ./rules/period { Period }
 import ./rules/ranking { Scope }
@@ -50,7 +51,7 @@ pub fn flight_rows(week: Week, period: Period) -> List<FlightRow> {
       due: flight.planned.departure,
       route: words.route(flight),
       aircraft: flight.aircraft,
-      crew: flight.crews.join("/"),
+      crew: join_crews(flight.crews),
       delay: flight.delay(),
       inherited: leg.split.inherited,
       via: leg.split.source?.resource.name else "",
@@ -99,7 +100,7 @@ fn headed_cells(week: Week, leg: Leg, is_utc: Bool) -> List<(Text, Text)> {
   [
     ("flight", flight.number),
     ("aircraft", flight.aircraft),
-    ("crew", flight.crews.join("/")),
+    ("crew", join_crews(flight.crews)),
     ("from", flight.from),
     ("to", flight.to),
     ("planned departure", stamp(flight.planned.departure, is_utc)),

@@ -111,3 +111,27 @@ test "the ranking's download guards a name just as the flights' download guards 
   expect csv.rows(text, ',')[1][1..].join("|")
     == "1|2|3|4|5|1970-01-01 00:00Z|1970-01-01 01:00Z|felt"
 }
+
+// Names that could run together into a mark for nothing, or be taken for a formula or two cells.
+table Crew | written: Str {
+  n        | "N"
+  hash_n   | "#N"
+  a        | "A"
+  minus    | "-1"
+  formula  | "=X"
+  guarded  | "'=X"
+  comma    | `LEE, "AL"`
+}
+
+test "a download opens again with the same crews, in the same order" (drawn: List<List<Crew>>) {
+  flights = List.filled_by(drawn.size, at => {
+    Flight { ..hop("A", "", 90 * at), crews: Set.of(drawn[at]).map(it => "{it.written}") }
+  })
+
+  expect read_sheet(to_csv(Week(flights, Turns {}), false)) == Sheet { flights }
+}
+
+test "crews called N and A aren't written as N/A" {
+  week = Week([hop("A", "X N A", 0), hop("A", "A N", 90)], Turns {})
+  expect csv.rows(to_csv(week, false), ',').map(row => row[2]) == ["crew", "X/N / A", "A/N"]
+}

@@ -35,3 +35,37 @@ pub fn read_assignment(written: Str) -> Text? {
   name = try read_name(written)
   if name is "TBD" | "TBA" | "TBC" { none } else { name }
 }
+
+// Returns the crews that a cell names, once each and in its order.
+pub fn read_crews(cell: Str) -> List<Text> {
+  var crews = Set<Text>()
+  for part in cell.split('+') {
+    pieces = part.split('/').list()
+    for at, piece in pieces {
+      if at > 0 and spell_a_mark(pieces[at - 1], piece) { continue }
+      if at + 1 < pieces.size and spell_a_mark(piece, pieces[at + 1]) { continue }
+      if read_assignment(piece) is some(name) { crews.add(name) }
+    }
+  }
+
+  crews.into_list()
+}
+
+// Writes crews as a cell that's read back as the same ones, even if they're called N and A.
+pub fn join_crews(crews: [Text]) -> Text {
+  var cell = ""
+  for at, name in crews {
+    if at > 0 {
+      cell += if spell_a_mark(crews[at - 1], name) { " / " } else { "/" }
+    }
+
+    cell += name
+  }
+
+  cell
+}
+
+// The slash in N/A isn't a separator, or crews called N and A would connect all that have it.
+fn spell_a_mark(before: Str, after: Str) -> Bool {
+  standard_spelling("{before}/{after}") is "N/A" | "#N/A"
+}

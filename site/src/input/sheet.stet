@@ -6,7 +6,7 @@ import ../rules/flight { Flight, Minute, Times }
 import ../rules/period { day }
 import ../rules/week { Turns, Week }
 import ./columns { Column, column_headed }
-import ./names { read_assignment, read_name, standard_spelling }
+import ./names { read_assignment, read_crews, read_name, standard_spelling }
 import ./stray_quotes { headings_hide_rows, hides_rows }
 import ./written_time { WrittenTime, read_time }
 
@@ -223,7 +223,7 @@ fn read_row(written: WrittenRow, columns: [Column?]) -> Row {
   flight = Flight {
     number: standard_spelling(needed(cells, :flight)),
     aircraft: assignment_in(cells, :aircraft) else fail lacks(:aircraft),
-    crews: if assignment_in(cells, :crew) is some(name) { [name] } else { [] },
+    crews: read_crews(cells.get(:crew) else ""),
     from: name_in(cells, :from) else "",
     to: name_in(cells, :to) else "",
     planned,

@@ -301,6 +301,11 @@ test "flights with TBD for a crew pass no delay to each other, though TBD1 is a 
   expect legs.map(leg => leg.flight.crews.join(",")) == crews.map(it => "{it}")
 }
 
+test "a crew's cell is split, and an aircraft's isn't" {
+  flight = read_sheet("{headings}\n{good_row.replace("A,X", "A/B+C,A/B+C")}").flights[0]
+  expect flight.aircraft == "A/B+C" and flight.crews == ["A", "B", "C"]
+}
+
 test "TBA is no aircraft, but TBC and TBD are airports" {
   text = """
     {headings},from,to
