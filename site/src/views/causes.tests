@@ -1,13 +1,8 @@
 import csv
 import test_tabs { BrowserTab, css, open_tab }
-import ./steps { brush_hours, open_example, open_fog, open_noted, trace_rows }
+import ./steps { brush_hours, open_example, open_fog, open_noted, ranking, trace_rows }
 
 with test_tabs
-
-fn ranking(tab: BrowserTab) -> List<Text> {
-  cells = tab.texts(css(".ranking .row-link, .ranking td:not(:first-child)"))
-  cells.chunks(4).map(row => row.join(" | "))
-}
 
 test "the week's original delays are ranked by all that they caused" {
   tab = open_example()

@@ -61,3 +61,9 @@ pub fn set_turns(tab: BrowserTab, minutes: Int) {
   tab.type("A crew needs", "{minutes}")
   tab.click("Apply")
 }
+
+// Each row's name, and its own, knock-on and total minutes.
+pub fn ranking(tab: BrowserTab) -> List<Text> {
+  cells = tab.texts(css(".ranking .row-link, .ranking td:not(:first-child)"))
+  cells.chunks(4).map(row => row.join(" | "))
+}
