@@ -108,3 +108,11 @@ test "of two crews that came off the same flight, one is credited, and the minut
     "X came off A, 60 min late, ready at 08:25. Credited",
   ]
 }
+
+test "the paste dialog and How it works say how to write several crews" {
+  (button, dialog) = each(("Paste flights", ".paste"), ("How it works", ".method"))
+  tab = open_tab("/")
+  tab.click(button)
+  expect tab.has_text(css(dialog), "X/Y or X+Y")
+  expect tab.has_text(css(dialog), "can't have a slash or a plus in it")
+}

@@ -56,13 +56,17 @@ view Definitions() {
     </dd>
     <dt>"Inherited"</dt>
     <dd>
-      "The minutes that a departure waited for a plane or a crew that arrived late. If both did, the minutes count once, for whichever was ready last."
+      "The minutes that a departure waited for a plane or a crew that arrived late. If more than one did, the minutes count once, for whichever was ready last."
+    </dd>
+    <dt>"Several crews"</dt>
+    <dd>
+      "Write them in one cell, in any order, as X/Y or X+Y. A crew's own name therefore can't have a slash or a plus in it, and N/A still means no crew. Each is followed from its own last flight, whoever it flies with."
     </dd>
     <dt>"New"</dt>
     <dd>"The rest of the departure's delay."</dd>
     <dt>"Absorbed"</dt>
     <dd>
-      "How late the plane or the crew arrived, whichever was worse, less the lateness that held the flight up. It's the delay that the ground time saved."
+      "How late the plane or a crew arrived, whichever was worst, less the lateness that held the flight up. It's the delay that the ground time saved."
     </dd>
     <dt>"Original delay"</dt>
     <dd>

@@ -78,6 +78,9 @@ view Instructions() {
     <b>"crew, from, to, date"</b> " and " <b>"note"</b> "."
   </p>
   <p class="muted">
+    "Write several crews as X/Y or X+Y. A crew's own name therefore can't have a slash or a plus in it."
+  </p>
+  <p class="muted">
     "Write a time as 2027-01-05 06:30, or as 06:30 beside a date column. Keep all of them on one clock, such as UTC, or give each its offset, as in 06:30+01:00. Nothing leaves this browser."
   </p>
 }
