@@ -39,6 +39,7 @@ body { min-height: 100dvh; background: var(--sidebar); font-variant-numeric: tab
 .panel [role=tabpanel] { padding: 0; margin: 0 }
 .panel [role=tab] { min-height: 0; padding-block: .2rem; font-weight: 600 }
 .flight-table { max-height: 21rem }
+.flight-table .crews { white-space: normal; overflow-wrap: anywhere }
 .hint { font-size: .78rem; color: var(--muted-foreground) }
 
 main { display: grid; grid-template-columns: minmax(0, 1fr) 25.5rem; gap: .75rem; align-items: start }

@@ -116,3 +116,9 @@ test "the paste dialog and How it works say how to write several crews" {
   expect tab.has_text(css(dialog), "X/Y or X+Y")
   expect tab.has_text(css(dialog), "can't have a slash or a plus in it")
 }
+
+test "the table cuts off none of a flight's crews" {
+  tab = open_noted([flight_a.replace("X/Y", "P101/C207/Cabin 12/Müller/Relief4")])
+  expect crews_in_table(tab) == ["A P101/C207/CABIN 12/MÜLLER/RELIEF4"]
+  expect not tab.overflows_horizontally(css(".flight-table td:has(.crews)"))
+}

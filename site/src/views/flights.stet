@@ -56,7 +56,7 @@ view FlightTable() {
     column("due", "Due", width: 104, searchable: false),
     column("route", "Route", width: 88),
     column("aircraft", "Aircraft", filter: true, width: 84),
-    column("crew", "Crew", filter: true, width: 66),
+    column("crew", "Crew", filter: true, width: 110),
     column("delay", "Delay", width: 72, searchable: false),
     column("inherited", "Inherited", width: 92, searchable: false),
     column("new", "New", width: 64, searchable: false),
@@ -77,6 +77,7 @@ view FlightTable() {
       match field {
         "flight" => <TraceButton leg={row.leg} name={row.flight}/>
         "due" => "{words.short_day(row.due)} {words.clock(row.due)}"
+        "crew" => <Crews cell={row.crew}/>
         "inherited" if row.inherited > 0 => {
           <span class="muted">"{row.via} "</span> "{row.inherited}"
         }
@@ -84,4 +85,14 @@ view FlightTable() {
       }
     }
   </DataTable>
+}
+
+// A long list wraps after its slashes.
+view Crews(cell: Str) {
+  <span class="crews">
+    for at, name in cell.split('/').list() key at {
+      if at > 0 { "/" <wbr/> }
+      {name}
+    }
+  </span>
 }

@@ -54,13 +54,13 @@ view Definitions() {
     <dd>
       "A plane is ready {source.turns.plane} minutes after it arrives, and a crew after {source.turns.crew}, or sooner if the timetable planned a shorter turn."
     </dd>
-    <dt>"Inherited"</dt>
-    <dd>
-      "The minutes that a departure waited for a plane or a crew that arrived late. If more than one did, the minutes count once, for whichever was ready last."
-    </dd>
     <dt>"Several crews"</dt>
     <dd>
       "Write them in one cell, in any order, as X/Y or X+Y. A crew's own name therefore can't have a slash or a plus in it, and N/A still means no crew. Each is followed from its own last flight, whoever it flies with."
+    </dd>
+    <dt>"Inherited"</dt>
+    <dd>
+      "The minutes that a departure waited for a plane or a crew that arrived late. If more than one did, the minutes count once, for whichever was ready last."
     </dd>
     <dt>"New"</dt>
     <dd>"The rest of the departure's delay."</dd>
