@@ -36,12 +36,23 @@ pub fn read_assignment(written: Str) -> Text? {
   if name is "TBD" | "TBA" | "TBC" { none } else { name }
 }
 
+pub spec fn names_nothing(name: Str) -> Bool {
+  name is "" | "N/A" | "#N/A" | "NULL" | "TBD" | "TBA" | "TBC"
+}
+
 // Returns the crews that a cell names, once each and in its order.
 pub fn read_crews(cell: Str) -> List<Text> {
+  claim every name in result { not names_nothing(name) }
+  claim result.all_distinct(name => name)
+
   var crews = Set<Text>()
   for part in cell.split('+') {
+    invariant every name in crews { not names_nothing(name) }
+
     pieces = part.split('/').list()
     for at, piece in pieces {
+      invariant every name in crews { not names_nothing(name) }
+
       if at > 0 and spell_a_mark(pieces[at - 1], piece) { continue }
       if at + 1 < pieces.size and spell_a_mark(piece, pieces[at + 1]) { continue }
       if read_assignment(piece) is some(name) { crews.add(name) }

@@ -6,7 +6,7 @@ import ../rules/flight { Flight, Minute, Times }
 import ../rules/period { day }
 import ../rules/week { Turns, Week }
 import ./columns { Column, column_headed }
-import ./names { read_assignment, read_crews, read_name, standard_spelling }
+import ./names { names_nothing, read_assignment, read_crews, read_name, standard_spelling }
 import ./stray_quotes { headings_hide_rows, hides_rows }
 import ./written_time { WrittenTime, read_time }
 
@@ -79,10 +79,6 @@ spec fn has_no_repeats(flights: [Flight]) -> Bool {
 
 spec fn has_no_marks(flight: Flight) -> Bool {
   not names_nothing(flight.aircraft) and every name in flight.crews { not names_nothing(name) }
-}
-
-spec fn names_nothing(name: Str) -> Bool {
-  name is "" | "N/A" | "#N/A" | "NULL" | "TBD" | "TBA" | "TBC"
 }
 
 // Whatever is pasted, a mark for no aircraft or no crew never connects two flights.

@@ -58,7 +58,15 @@ pub fn split(flight: Flight, plane: Inbound?, crews: [Inbound?]) -> Split {
   claim is_fair(result, flight, plane, crews)
 
   var last = if_late(plane), worst_arrival = plane?.late else 0, felt = passed_on(plane, flight)
-  for crew in crews {
+  for at, crew in crews {
+    invariant worst_arrival == worst_lateness(plane, crews[..at])
+    invariant felt == longest_hold(flight, plane, crews[..at])
+    invariant if last is some(came) {
+      (last == plane or crews[..at].has(last)) and is_ready_last(came, plane, crews[..at])
+    } else {
+      worst_arrival == 0
+    }
+
     last = ready_last(last, if_late(crew))
     worst_arrival = max(worst_arrival, crew?.late else 0)
     felt = max(felt, passed_on(crew, flight))
@@ -98,33 +106,56 @@ fn if_late(arrival: Inbound?) -> Inbound? {
 
 // The rules that every departure's split keeps.
 pub spec fn is_fair(parts: Split, flight: Flight, plane: Inbound?, crews: [Inbound?]) -> Bool {
-  arrivals = [plane] + crews
   delay = max(0, flight.actual.departure - flight.planned.departure)
   adds_up = parts.inherited + parts.new == delay
-  felt = arrivals.map(it => held_up_by(it, flight)).max() else 0
-  worst = arrivals.map(it => it?.late else 0).max() else 0
-  rest_is_absorbed = felt + parts.absorbed == worst
-  is_counted_once = if worst == 0 {
-    parts.inherited == 0
+  rest_is_absorbed =
+    longest_hold(flight, plane, crews) + parts.absorbed == worst_lateness(plane, crews)
+  is_counted_once = if parts.source is some(credited) {
+    (plane == credited or crews.has(credited))
+      and is_ready_last(credited, plane, crews)
+      and parts.inherited == held_up_by(credited, flight)
   } else {
-    any credited in arrivals {
-      is_credited(credited, arrivals)
-        and parts.inherited == held_up_by(credited, flight)
-        and (parts.source is none or parts.source == credited)
-    }
+    none_is_owed(flight, plane, crews)
   }
 
   adds_up and rest_is_absorbed and is_counted_once
 }
 
-// It arrived late, and no other that did has a better claim.
-spec fn is_credited(arrival: Inbound?, arrivals: [Inbound?]) -> Bool {
-  arrival is some(came) and came.late > 0 and every other in arrivals {
-    if other is some(rival) and rival.late > 0 { not outranks(rival, came) }
+// Either none arrived late, or the late one that was ready last kept nobody waiting.
+spec fn none_is_owed(flight: Flight, plane: Inbound?, crews: [Inbound?]) -> Bool {
+  worst_lateness(plane, crews) == 0 or any arrival in [plane] + crews {
+    arrival is some(last) and is_ready_last(last, plane, crews) and held_up_by(last, flight) == 0
   }
 }
 
-spec fn outranks(one: Inbound, other: Inbound) -> Bool {
+spec fn is_ready_last(came: Inbound, plane: Inbound?, crews: [Inbound?]) -> Bool {
+  came.late > 0 and not outranks(plane, came) and every crew in crews { not outranks(crew, came) }
+}
+
+spec fn worst_lateness(plane: Inbound?, crews: [Inbound?]) -> Int {
+  decreases crews.size
+  claim result >= (plane?.late else 0) and every crew in crews { result >= (crew?.late else 0) }
+  claim result == (plane?.late else 0) or any crew in crews { result == (crew?.late else 0) }
+
+  last = crews.last() else return plane?.late else 0
+  max(worst_lateness(plane, crews[..crews.size - 1]), last?.late else 0)
+}
+
+spec fn longest_hold(flight: Flight, plane: Inbound?, crews: [Inbound?]) -> Int {
+  decreases crews.size
+  claim result >= held_up_by(plane, flight)
+  claim every crew in crews { result >= held_up_by(crew, flight) }
+  claim result == held_up_by(plane, flight)
+    or any crew in crews { result == held_up_by(crew, flight) }
+
+  last = crews.last() else return held_up_by(plane, flight)
+  max(longest_hold(flight, plane, crews[..crews.size - 1]), held_up_by(last, flight))
+}
+
+// Whether an arrival was late, and is credited ahead of the other.
+spec fn outranks(arrival: Inbound?, other: Inbound) -> Bool {
+  one = arrival else return false
+  if one.late == 0 { return false }
   if one.ready != other.ready { return one.ready > other.ready }
   if one.resource != other.resource { return one.resource == :plane }
   one.late > other.late or (one.late == other.late and one.name < other.name)

@@ -174,9 +174,18 @@ pub fn Week.new(flights: [Flight], turns: Turns) -> Week {
 
     plane = connect(:plane, flight.aircraft, legs, last_of_plane, flight, turns.plane)
     crews = flight.crews.map(name => connect(:crew, name, legs, last_of_crew, flight, turns.crew))
-    legs.push(next_leg(legs, flight, plane, crews))
+    leg = next_leg(legs, flight, plane, crews)
+    prove is_connected(legs, leg, turns)
+    legs.push(leg)
     last_of_plane[flight.aircraft] = at
-    for name in flight.crews { last_of_crew[name] = at }
+    for nth, crew in flight.crews {
+      invariant every name: Text {
+        last_of_crew.get(name)
+          == if flight.crews[..nth].has(name) { some(at) } else { last_flown_by(name, legs[..at]) }
+      }
+
+      last_of_crew[crew] = at
+    }
   }
 
   Week { legs, turns }
@@ -200,9 +209,16 @@ fn next_leg(legs: [Leg], flight: Flight, plane: Inbound?, crews: [Inbound?]) -> 
   proved require every at in 0..legs.size { looks_back(legs, at, legs[at]) }
   proved require every arrival in [plane] + crews {
     if arrival is some(came) {
-      legs.get(came.leg) is some(previous) and came.late == landed_late(previous.flight)
+      legs.get(came.leg) is some(previous)
+        and came.late == landed_late(previous.flight)
+        and is_earlier(previous.flight, flight)
     }
   }
+
+  proved require every leg in legs { blames_only_lost_minutes(legs, leg) }
+  claim result.flight == flight and result.plane == plane and result.crews == crews
+  claim looks_back(legs, legs.size, result)
+  claim is_handed_down(legs, result) and blames_only_lost_minutes(legs, result)
 
   parts = split(flight, plane, crews)
   shares = match parts.source {
