@@ -186,3 +186,54 @@ pub proof fn no_wait_is_called_absorbed(flight: Flight, plane: Inbound?, crews: 
       and min(it.ready, flight.actual.departure) - flight.planned.departure + absorbed <= it.late
   }
 }
+
+// Two fair splits of a flight are the same, in whatever order each was given the crews.
+pub proof fn order_changes_no_split(
+  one: Split,
+  other: Split,
+  flight: Flight,
+  plane: Inbound?,
+  crews: [Inbound?],
+  reordered: [Inbound?],
+) {
+  require is_fair(one, flight, plane, crews) and is_fair(other, flight, plane, reordered)
+  require every crew in crews { reordered.has(crew) }
+  require every crew in reordered { crews.has(crew) }
+  require every first in [plane] + crews {
+    every second in [plane] + crews {
+      if first is some(a) and second is some(b) and a.resource == b.resource and a.name == b.name {
+        a == b
+      }
+    }
+  }
+
+  claim one == other
+
+  prove worst_lateness(plane, crews) == worst_lateness(plane, reordered)
+  prove longest_hold(flight, plane, crews) == longest_hold(flight, plane, reordered)
+}
+
+// With one crew or none, these are all the rules as they stood before a flight could have several.
+pub proof fn one_crew_is_split_as_before(
+  parts: Split,
+  flight: Flight,
+  plane: Inbound?,
+  crews: [Inbound?],
+) {
+  spec crew = if crews.is_empty() { none } else { crews[0] }
+
+  require crews.size <= 1 and is_fair(parts, flight, plane, crews)
+  require plane?.resource != :crew and crew?.resource != :plane
+
+  spec felt = max(held_up_by(plane, flight), held_up_by(crew, flight))
+  spec credited = if plane is some(p) and p.late > 0 {
+    if crew is some(c) and c.late > 0 and c.ready > p.ready { crew } else { plane }
+  } else {
+    crew
+  }
+
+  claim parts.inherited + parts.new == max(0, flight.actual.departure - flight.planned.departure)
+  claim felt + parts.absorbed == max(plane?.late else 0, crew?.late else 0)
+  claim parts.inherited == held_up_by(credited, flight)
+  claim parts.source is none or parts.source == credited
+}

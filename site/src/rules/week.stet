@@ -5,7 +5,9 @@ import ./shares {
   Share, are_oldest_first, has_each_origin_once, is_in_proportion, is_nearest, owed_to, owed_up_to,
   shrink,
 }
-import ./split { Inbound, Resource, Split, inbound, is_fair, landed_late, ready_at, split }
+import ./split {
+  Inbound, Resource, Split, inbound, is_fair, landed_late, order_changes_no_split, ready_at, split,
+}
 
 pub type TurnMinutes = Int where 0 <= it <= 600, "Enter from 0 to 600 minutes."
 
@@ -279,4 +281,63 @@ pub proof fn the_last_ready_is_credited(
   claim if max(plane.planned.arrival, crew.planned.arrival) <= flight.planned.departure {
     parts.inherited == max(0, waited_until - flight.planned.departure)
   }
+}
+
+// However many crews a flight has, and wherever one is listed, no minute spent waiting for it is
+// called new, so long as the timetable could be flown at all.
+pub proof fn no_crew_is_overlooked(week: Week, at: Size, nth: Size, by_crew: Size) {
+  require by_crew < at < week.legs.size and nth < week.legs[at].flight.crews.size
+
+  spec (legs, leg) = (week.legs, week.legs[at])
+  spec (flight, previous, name) = (leg.flight, legs[by_crew].flight, leg.flight.crews[nth])
+
+  require previous.crews.has(name) and is_earlier(previous, flight)
+  require every between in by_crew + 1..at { not legs[between].flight.crews.has(name) }
+  require every arrival in [leg.plane] + leg.crews {
+    if arrival is some(came) {
+      legs.get(came.leg) is some(it) and it.flight.planned.arrival <= flight.planned.departure
+    }
+  }
+
+  spec waited_until = min(flight.actual.departure, ready_at(previous, flight, week.turns.crew))
+  claim leg.split.inherited >= waited_until - flight.planned.departure
+
+  prove last_flown_by(name, legs[..at]) == by_crew
+  prove leg.crews[nth] is some(came) and came.leg == by_crew
+}
+
+// If two weeks differ only in the order of their flights' crews, each flight's minutes divide alike
+// in both, and are credited to the same plane or crew, off the same flight.
+pub proof fn order_of_crews_changes_nothing(one: Week, other: Week, at: Size) {
+  require one.turns == other.turns and at < one.legs.size and one.legs.size == other.legs.size
+  require every each_at in 0..one.legs.size {
+    is_reordered(one.legs[each_at].flight, other.legs[each_at].flight)
+  }
+
+  claim one.legs[at].split == other.legs[at].split
+
+  spec (leg, twin) = (one.legs[at], other.legs[at])
+  prove every name: Text {
+    last_flown_by(name, one.legs[..at]) == last_flown_by(name, other.legs[..at])
+  }
+
+  prove one.legs[..at].find_last_where(it => it.flight.aircraft == leg.flight.aircraft)
+    == other.legs[..at].find_last_where(it => it.flight.aircraft == leg.flight.aircraft)
+  prove leg.plane == twin.plane
+  prove every i in 0..leg.crews.size {
+    every j in 0..twin.crews.size {
+      if leg.flight.crews[i] == twin.flight.crews[j] { leg.crews[i] == twin.crews[j] }
+    }
+  }
+
+  prove every crew in leg.crews { twin.crews.has(crew) }
+  prove every crew in twin.crews { leg.crews.has(crew) }
+  order_changes_no_split(leg.split, twin.split, leg.flight, leg.plane, leg.crews, twin.crews)
+}
+
+spec fn is_reordered(flight: Flight, twin: Flight) -> Bool {
+  flight.aircraft == twin.aircraft
+    and flight.planned == twin.planned
+    and flight.actual == twin.actual
+    and every name: Text { flight.crews.has(name) == twin.crews.has(name) }
 }
