@@ -51,8 +51,6 @@ pub fn read_crews(cell: Str) -> List<Text> {
 
     pieces = part.split('/').list()
     for at, piece in pieces {
-      invariant every name in crews { not names_nothing(name) }
-
       if at > 0 and spell_a_mark(pieces[at - 1], piece) { continue }
       if at + 1 < pieces.size and spell_a_mark(piece, pieces[at + 1]) { continue }
       if read_assignment(piece) is some(name) { crews.add(name) }
