@@ -21,12 +21,15 @@ A week of flights in aircraft lanes, with each late departure traced back throug
 These are proved for any flights and turn times, whenever the calculation returns:
 
 - Inherited and new minutes add up exactly to each departure's delay.
-- When both the plane and the crew arrive late, the inherited minutes are counted once, and credited to whichever was ready last. A tie goes to the plane.
+- When more than one of a flight's plane and crews arrive late, the inherited minutes are counted once, and credited to whichever was ready last. A tie goes to the plane, and one between crews is settled as "Several crews" says.
 - No flight inherits delay from a later one. The flight that it inherits from, and each one that its minutes started on, was planned to leave before it and had landed by the time it left.
-- A flight's plane, and its crew if it has one, is connected to the last flight that it left on, just when that one is earlier in this sense. Its lateness is that flight's, and it's ready after its own turn time, or the planned turn if that's shorter.
+- A flight's plane, and each of its crews, is connected to the last flight that it left on, whoever else was on it, just when that one is earlier in this sense. Its lateness is that flight's, and it's ready after its own turn time, or the planned turn if that's shorter.
+- Unless one of a flight's plane and crews was due in after it was due out, no minute that it waited for a connected crew is called new.
+- If two weeks have the same flights in the same order, and differ only in the order of their crews, each flight has the same inherited, new and absorbed minutes in both, credited to the same plane or crew, off the same flight.
+- A flight with one crew or none has its delay divided by just the rules that held before it could have several.
 - No two flights are connected by an aircraft or a crew that's read as blank, N/A, #N/A, NULL, TBD, TBA or TBC.
 - A flight inherits its wait for the credited plane or crew, but never more than its own delay, or than that one arrived late.
-- The absorbed minutes are the worse late arrival, less the most that either one's lateness held the flight up. Minutes are only called absorbed if a plane or crew landed that much later than it kept the flight waiting.
+- The absorbed minutes are the worst late arrival, less the most that any one's lateness held the flight up. Minutes are only called absorbed if a plane or crew landed that much later than it kept the flight waiting.
 - Inherited minutes are traced only to the flight's ancestors, and the shares add up to them. Each origin has one share, which is no more than it lost itself, and less than a minute from its exact proportion of the previous flight's lateness.
 - When shares shrink, the origins are taken from oldest to newest, and the running total of their exact shares is rounded to the nearest minute, with a half going up. Each origin gets what it adds to that rounded total.
 - The flights that are picked to be lit are just the chosen one, its ancestors and its descendants. They include each flight that its minutes are traced to, and each whose minutes are traced to it.
@@ -43,6 +46,7 @@ The proofs begin with a sheet's rows, and end with the values that the views are
 
 - Cutting the text into rows, with their line numbers, and choosing which rows to leave out. Generated sheets check both, row by row.
 - Reading headings, cells and times, telling which names are the same, saving, the downloads, and the invented weeks. Generated sheets check that a mark for no aircraft or no crew, such as a dash or tbd, reads just as a blank does, however it's capitalized. Generated notes check that none gets the flights' download refused, and that the ranking's guards a name in the same way.
+- Splitting a crew's cell into names, keeping N/A whole, and joining the names again. Generated cells and downloads check these. Generated weeks check that reordering the crews changes neither the flights' order nor any origin's share, of which the rankings are made.
 - Pointing out departures and connections that look wrong. Generated weeks check that each flight that left more than 60 minutes early is pointed out for it once, and no other is. They also check that each connection that wasn't made is pointed out, as is each flight whose wait for a plane or crew counts as new.
 - Telling which notes are one reason, the rows' names, the order of ties, the counts of delays and flights hit, and a row's last departure. Generated weeks compare both rankings, in full, with a plain count.
 - Handing the open flights, turn times, period and chosen flight or row to the calculation, keeping or dropping a chosen row, and all that the page draws. Page tests compare its figures, bars and lines with mornings that were worked out by hand, and try a week of 10,000 flights, with and without a different note on each. Zooming with Ctrl and the wheel has no test, since a test's wheel comes without the Ctrl.
@@ -54,10 +58,11 @@ The proofs begin with a sheet's rows, and end with the values that the views are
 - A name that's repeated in a cell counts once. A separator with nothing beside it adds no crew, and nor does a name that counts as blank, such as the TBD in X/TBD.
 - Each crew is followed from its own last flight, whoever it flies with, and needs the crews' turn time. The order in which a cell lists them changes no figure.
 - The panel has a line for each crew, and each thing to check names one. The table and the flights' download join them with "/". The panel, the table and the download keep the cell's order.
+- The table's Crew filter lists whole cells, such as X/Y. Its search finds a crew's flights whoever it flew with.
 
 The ticket left these open:
 
-- **N/A** and #N/A have a slash, and still mean no crew, alone or among names. So X/N/A is just X, and rows that end that way aren't connected by crews called N and A. Two crews that really are called N and A can be written N+A or N / A, and the table and the download have N / A, so that it opens again.
+- **N/A** and #N/A have a slash, and still mean no crew, alone or among names. So X/N/A is just X, and rows that end that way aren't connected by crews called N and A. Two crews that really are called N and A can be written N+A or N / A. The table and the download have N / A, so that the download opens again with both.
 - **Of late crews that were ready in the same minute,** the one that arrived later against its plan is credited, and then the one whose name sorts first. Only that one is marked in the panel, even if the others came off the same flight. A tie with the plane still goes to the plane.
 
 ## Reasons and airports

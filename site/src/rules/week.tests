@@ -101,6 +101,10 @@ test "crews that are ready together go by lateness and then by name, and after t
   expect credited([hop("A", "y x", 0, late: 90), hop("C", "", 25, late: 60), next]) == "C"
 }
 
+fn figures(leg: Leg) -> (Flight, Split, List<Share>) {
+  (Flight { ..leg.flight, crews: [] }, leg.split, leg.shares)
+}
+
 test "the order of a flight's crews changes no figure" (drawn: List<(Drawn, u8, Bool)>) {
   shuffled = drawn.map(((one, places, is_reversed)) => {
     var flight = one.flight()
@@ -109,8 +113,8 @@ test "the order of a flight's crews changes no figure" (drawn: List<(Drawn, u8, 
     flight
   })
 
-  expect Week(shuffled, Turns {}).legs.map(leg => (leg.split, leg.shares))
-    == Week(drawn.map(it => it.0.flight()), Turns {}).legs.map(leg => (leg.split, leg.shares))
+  expect Week(shuffled, Turns {}).legs.map(figures)
+    == Week(drawn.map(it => it.0.flight()), Turns {}).legs.map(figures)
 }
 
 test "a crew's connections are the same as if it flew alone" (drawn: List<Drawn>) {
