@@ -21,26 +21,29 @@ A week of flights in aircraft lanes, with each late departure traced back throug
 These are proved for any flights and turn times, whenever the calculation returns:
 
 - Inherited and new minutes add up exactly to each departure's delay.
-- When more than one of a flight's plane and crews arrive late, the inherited minutes are counted once, and credited to whichever was ready last. A tie goes to the plane, and one between crews is settled as "Several crews" says.
+- A flight's inherited minutes are counted once. Of its plane and crews that arrived late, the one that was ready last is credited with them all. A tie goes to the plane, and one between crews is settled as "Several crews" says.
 - No flight inherits delay from a later one. The flight that it inherits from, and each one that its minutes started on, was planned to leave before it and had landed by the time it left.
-- A flight's plane, and each of its crews, is connected to the last flight that it left on, whoever else was on it, just when that one is earlier in this sense. Its lateness is that flight's, and it's ready after its own turn time, or the planned turn if that's shorter.
-- Unless one of a flight's plane and crews was due in after it was due out, no minute that it waited for a connected crew is called new.
-- If two weeks have the same flights in the same order, and differ only in the order of their crews, each flight has the same inherited, new and absorbed minutes in both, credited to the same plane or crew, off the same flight.
-- A flight with one crew or none has its delay divided by just the rules that held before it could have several.
-- No two flights are connected by an aircraft or a crew that's read as blank, N/A, #N/A, NULL, TBD, TBA or TBC.
+- A plane or a crew is followed from the last flight that it left on, whoever else was on it. The two flights are connected just when that one was planned to leave first, and had landed by the time the next left.
+- A connected plane or crew is as late as its last flight landed. It's ready after its own turn time, or the planned turn if that's shorter.
 - A flight inherits its wait for the credited plane or crew, but never more than its own delay, or than that one arrived late.
+- If a flight's plane and crews were all due in by the time it was due out, no minute that it waited for a connected crew is called new. After a swap, some may be.
+- The order of a flight's crews doesn't change any flight's inherited, new or absorbed minutes, or who is credited. The proof assumes that the flights stay in the same order. It's only tested that they do, and that the rankings don't change.
+- A flight with one crew or none has its delay divided as it was before a cell could name several. An old name with a slash or a plus, such as F/O Smith, is now two crews, so its figures can change.
+- No two flights are connected by an aircraft or a crew whose name is read as blank, N/A, #N/A, NULL, TBD, TBA or TBC. That N/A isn't first split into crews called N and A is only tested.
 - The absorbed minutes are the worst late arrival, less the most that any one's lateness held the flight up. Minutes are only called absorbed if a plane or crew landed that much later than it kept the flight waiting.
-- Inherited minutes are traced only to the flight's ancestors, and the shares add up to them. Each origin has one share, which is no more than it lost itself, and less than a minute from its exact proportion of the previous flight's lateness.
+- A flight's inherited minutes are shared among their origins, the flights on which they started, and the shares add up to them. Each origin is an ancestor, and has one share, of no more than it lost itself.
+- Each share is less than a minute from its exact proportion of the previous flight's lateness. That's for one step, so rounding can build up along a chain.
 - When shares shrink, the origins are taken from oldest to newest, and the running total of their exact shares is rounded to the nearest minute, with a half going up. Each origin gets what it adds to that rounded total.
 - The flights that are picked to be lit are just the chosen one, its ancestors and its descendants. They include each flight that its minutes are traced to, and each whose minutes are traced to it.
-- The ranking by flight lists, once each and in order of total minutes, just the delays that started in the period and cost a minute, or just those that were felt in it. Each has its own new minutes, those traced to it, and the number of flights that those fell on. The totals that were felt in a period add up to that period's delay, as do the whole week's either way.
-- For any period, started or felt, the rankings by flight, by reason and by airport add up to the same own minutes and the same knock-on minutes. Each minute is in exactly one row by reason and one by airport, and the rows are in order of total.
-- An airport is charged only with minutes from flights that left from it, and for any one departure with no more than each of those lost at the gate. The gate's part of a share is the whole minute that's nearest to its exact proportion, with a half going up.
+- The ranking by flight lists just the delays that started in the period, or just those that were felt in it, if they cost a minute or more. Each is listed once, in order of total, with its own new minutes, those traced to it, and the number of flights that those fell on.
+- The totals that were felt in a period add up to that period's delay. For the whole week, so do those that started in it.
+- For any period, started or felt, the rankings by flight, by reason and by airport add up to the same own minutes and the same knock-on minutes. Each minute is in exactly one row by reason and one by airport, and the rows are in order of total. That it's under the right reason is only tested.
+- An airport is charged only with minutes from flights that left from it. For each departure that such a flight delayed, the charge is no more than that flight lost at the gate. The gate's part of a share is the whole minute that's nearest to its exact proportion, with a half going up.
 - A reason's or an airport's delays add up to its total, largest first, and so do its parts of the hours. Each minute is under the flight that it started on, and in the hour in which the flight that it fell on was due to leave.
 - The flights that are picked to be lit for such a row are just those on the way from where any of its minutes started to where they fell, both ends included.
 - A period's summary, and each hour's totals, add up just the flights that were due to leave then.
 - Every flight that was read is in the week once, and in its own aircraft's lane once.
-- Once a sheet has been cut into rows, each row either becomes a flight or is listed once as left out. No flight is made up or kept twice. A sheet that can't be cut into rows gives no flights, and one reason.
+- Once a sheet has been cut into rows, each row either becomes a flight or is listed once as left out. No flight is made up, and no two have the same number, aircraft and planned departure. A sheet that can't be cut into rows gives no flights, and one reason.
 
 The proofs begin with a sheet's rows, and end with the values that the views are given. These are only tested:
 
@@ -48,7 +51,7 @@ The proofs begin with a sheet's rows, and end with the values that the views are
 - Reading headings, cells and times, telling which names are the same, saving, the downloads, and the invented weeks. Generated sheets check that a mark for no aircraft or no crew, such as a dash or tbd, reads just as a blank does, however it's capitalized. Generated notes check that none gets the flights' download refused, and that the ranking's guards a name in the same way.
 - Splitting a crew's cell into names, keeping N/A whole, and joining the names again. Generated cells and downloads check these. Generated weeks check that reordering the crews changes neither the flights' order nor any origin's share, of which the rankings are made.
 - Pointing out departures and connections that look wrong. Generated weeks check that each flight that left more than 60 minutes early is pointed out for it once, and no other is. They also check that each connection that wasn't made is pointed out, as is each flight whose wait for a plane or crew counts as new.
-- Telling which notes are one reason, the rows' names, the order of ties, the counts of delays and flights hit, and a row's last departure. Generated weeks compare both rankings, in full, with a plain count.
+- Putting a flight's minutes under its own note, telling which notes are one reason, the rows' names, the order of ties, the counts of delays and flights hit, and a row's last departure. Generated weeks compare both rankings, in full, with a plain count.
 - Handing the open flights, turn times, period and chosen flight or row to the calculation, keeping or dropping a chosen row, and all that the page draws. Page tests compare its figures, bars and lines with mornings that were worked out by hand, and try a week of 10,000 flights, with and without a different note on each. Zooming with Ctrl and the wheel has no test, since a test's wheel comes without the Ctrl.
 - That the calculation returns. It checks as it runs that no number overflows and that each position is in the week, and would stop if either failed.
 
@@ -56,7 +59,7 @@ The proofs begin with a sheet's rows, and end with the values that the views are
 
 - A crew cell names any number of crews, separated by "/" or "+", as in X/Y or X + Y. So **a crew's own name can't have a slash or a plus in it**. An aircraft's cell isn't split.
 - A name that's repeated in a cell counts once. A separator with nothing beside it adds no crew, and nor does a name that counts as blank, such as the TBD in X/TBD.
-- Each crew is followed from its own last flight, whoever it flies with, and needs the crews' turn time. The order in which a cell lists them changes no figure.
+- Each crew is followed from its own last flight, whoever it flies with, and needs the crews' turn time. The order in which a cell lists them changes no figure, unless it spells N/A, as explained below.
 - The panel has a line for each crew, and each thing to check names one. The table and the flights' download join them with "/". The panel, the table and the download keep the cell's order.
 - The table's Crew filter lists whole cells, such as X/Y. Its search finds a crew's flights whoever it flew with.
 
