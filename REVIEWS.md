@@ -44,3 +44,73 @@ These look deliberate, or README.md names them, but each could hurt a user. Unle
 7. **An actual arrival on the wrong day isn't pointed out.** A flight planned for 06:00–07:00 that left at 06:05 and landed at 07:05 the next day is accepted with nothing to check. So is a file that's cut short at "120", of "1205", which lands at 01:20 the next day.
 
 Three gaps that README.md already settles still behave as it says. A delay of 23½ hours with no date reads as on time. A flight that has left and not landed is listed, and is in no total. A note of two lines that lists times gets its sheet refused.
+
+## 2027-01-08, a second look
+
+Five bugs, none of them in the calculation. The first gives wrong airports, and the last three are small. The code is as the review above saw it, so that one's bug and questions are still open.
+
+### What was tried
+
+All of it was on the built page, in Chromium, and kept to what the review above doesn't list.
+
+- 40 generated sheets, half of them with a different offset on every time, and each with a period dragged out by mouse. All 240 rankings (by flight, reason and airport, started and felt) matched a separate calculation. So did the lit flights and the hourly parts of 156 chosen rows.
+- About 30 odd sheets, with headings that resemble the known ones, one export after another, quotes in notes, a change of the clocks, 24:00, and the years 1 and 1969. Sheets of three months, files that aren't UTF-8, and the same file twice.
+- 39,900 flights on 950 aircraft. No step took over 4 s.
+- Scrolling, filtering and folding before changing the period or the week. Escape in the dialogs and menus, Ctrl and the wheel, and tabbing through all 658 rows of the table. Large fonts, and dark mode at a phone's width.
+
+### Bugs
+
+**1. A column of take-off times, headed "T/O", is read as the destination.**
+
+    date,flight,aircraft,from,arr,std,sta,atd,T/O,ata
+    2027-03-01,A,N,EDI,LHR,06:00,07:00,06:00,06:12,08:00
+    2027-03-01,B,N,LHR,EDI,07:30,08:30,08:30,08:44,09:30
+
+T/O is the usual short form of take-off, and 06:12 is no airport. The column should be ignored, as it is when it's headed "takeoff". The only row by airport is then "En route, no airport given", and there's nothing to check.
+
+The dialog found both flights, and said nothing of the column. The row by airport was "En route to 06:12", and a thing to check said "plane N last landed at 06:12, and not LHR. A flight may be missing." With "destination" in place of "arr", the whole sheet was refused with "More than one heading means “to”", which doesn't say which headings.
+
+**2. Once the ranking has been scrolled, a new period or week can open with its worst delays out of sight.**
+
+1. In the foggy week, in a window of 1440 by 1000, press **Sat 9**.
+2. Scroll the ranking down by one notch of the wheel, 120 pixels.
+3. Press **Clear period**, and then **Tue 5**.
+
+The ranking should show Tuesday's worst delays, from TN108 with 1,315 minutes, as it does without step 2. That's what a period is chosen for.
+
+Clear period scrolled the ranking to 1,967 pixels by itself. Tuesday's then began with TN171, of 22 minutes, and all the fog was above the top edge. The rows have no rank numbers, so only the scroll bar shows it. Likewise, scrolling the foggy week's ranking by 600 pixels and opening "Storms in the south" showed a delay of 100 minutes first, where the worst is 429.
+
+**3. The download of a long sheet can open again with fewer flights.**
+
+    date,flight,aircraft,std,sta,atd,ata
+    2027-01-01,A,N,06:00,07:00,06:10,07:10
+    2027-02-01,A,N,06:00,07:00,06:10,07:10
+    2027-03-01,A,N,06:00,07:00,06:10,07:10
+    2027-03-25,A,N,06:00,07:00,06:10,07:10
+    2027-03-26,A,N,06:00,07:00,06:10,07:10
+
+The first row is left out, as README.md says, and the other four have 40 minutes of delay. Download them from the table, and paste the download.
+
+It should give the same four flights, since TICKET.md says that the download "still opens here with the same figures". It gave three, and 30 minutes. The flight of 1 February was listed as over 31 days from the middle. A sheet of 90 days, with twice the flights in its last month, went from 91 flights to 83 in the same way.
+
+**4. Closing one of the table's menus with Escape drops what's being traced.**
+
+In the foggy week, press **Table** and **By reason**, and choose "Fog at EDI". Open the table's **Aircraft**, **Crew** or **Columns** menu, and press Escape.
+
+Only the menu should close, as with Turn times and the week's menu. README.md lists what drops a chosen row, and closing a menu isn't among them. The row was dropped too, and so was a chosen flight.
+
+**5. The ranking cuts off own minutes of six digits.**
+
+Trace 10,000 flights with no notes, each on its own aircraft and 10 minutes late, and press **By reason**. Own should read 100,000. It read "100,…". In the week of 39,900 flights, all three reasons were cut off in this way. The row's panel has the whole figure.
+
+### For the owner to decide
+
+These look deliberate, or README.md names them, but each could hurt a user.
+
+1. **A delay that's too long to believe isn't pointed out.** A flight that was due out at 14:00 and left early, at 10:45 with no date, is 1,245 minutes late and tops the ranking. One whose actual departure has 03-11 for 03-01 is 14,405 late. Neither gives anything to check. Should it, as leaving an hour early does?
+2. **A count of crew connects strangers.** With a column headed "# Crew" that has 6 on both flights of the ticket's case 1, B has 55 via crew. It also does with "2+4" and "2+3" under "Crew", and with "None" on both. There's nothing to check. Should the dialog say which column it took for what, and how many crews it found?
+3. **A second export is read under the first one's headings.** With "std,sta,atd,ata" above and "std,atd,sta,ata" further down, flights that were 5 and 10 minutes late were each 120 late. The only sign is that the second row of headings is left out, since "std" isn't a time. Should headings that differ get the sheet refused?
+4. **A corrected row loses to the row that it corrects.** A flight that's listed as 60 late, and again below as 10 late, stays 60 late. The second row is listed as one that "repeats an earlier row's flight", with no word that its times differ.
+5. **Of several files that are dropped together, only the first is read,** and nothing says so. A week that's kept as a file for each day would open as one day.
+6. **Turn times are remembered, but aren't shown beside the figures or in the downloads.** After another tab set the plane's to 5, a reload took the foggy week from 7,018 via plane to 1,044, with no notice.
+7. **A folded branch of the tree stays folded.** Fold TN108 in the foggy week, and click one of its descendants in the lanes: the tree shows TN108 alone. A fold also carries over to the next sheet that's pasted.
