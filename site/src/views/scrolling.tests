@@ -1,5 +1,5 @@
 import test_tabs { BrowserTab, css, open_tab }
-import ./steps { ranking }
+import ./steps { brush_hours, headings, ranking, set_turns, trace_rows }
 
 with test_tabs
 
@@ -38,4 +38,97 @@ test "a new period or week opens at its worst delay, and choosing a row moves no
   tab.click("Storms in the south (invented)")
   expect top_of_ranking(tab).starts_with("TN139, ")
   expect top_of_ranking(tab).ends_with(" | 101 | 328 | 429")
+}
+
+// Forty planes each fly twice, and late, so that every table is long however it's ranked. Half of
+// the delays have one reason, and the others each have their own.
+fn trace_long_day(tab: BrowserTab, most_late: Int) {
+  rows = List.filled_by(80, n => {
+    (plane, hour, late) = (n / 2, 10 + n % 2, (most_late - n % 7).zero_pad(2))
+    note = if plane % 2 == 0 { "Fog" } else { "Note {n}" }
+    "F{n},N{plane},,2027-03-01 {hour}:00,{hour}:20,{hour}:{late},{hour}:55,A{n},{note}"
+  })
+
+  trace_rows(tab, rows.map(row => row[..]), "{headings},from,note")
+}
+
+type Change = dragged | slid | whole_day | cleared | scope | turns | grouping | sheet | week
+
+fn make(tab: BrowserTab, change: Change) {
+  match change {
+    :dragged => brush_hours(tab, 10.2, 11.8)
+    :slid => tab.press_in("First hour", "left")
+    :whole_day => tab.click("Mon 1")
+    :cleared => tab.click("Clear period")
+    :scope => tab.click("Felt in this period")
+    :turns => set_turns(tab, 40)
+    :grouping => tab.click("By airport")
+    :sheet => trace_long_day(tab, 25)
+    :week => {
+      tab.click("Week")
+      tab.click("An ordinary week (invented)")
+    }
+  }
+}
+
+// How many pixels of a table are above the top of the box that it scrolls in.
+fn scrolled(tab: BrowserTab, table: Str) -> F64 {
+  tab.bounding_box(css(table)).y - tab.bounding_box(css("{table} table")).y
+}
+
+// The tables that have the worst first, and how each is opened.
+table Ranked | selector: Str   | clicks: Str {
+  by_flight  | ".ranking"      | "By flight"
+  by_reason  | ".ranking"      | "By reason"
+  flights    | ".flight-table" | "Table"
+  delays     | ".delays"       | "By reason,Trace Fog"
+}
+
+// The flights aren't ranked by what they caused, and a reason's delays close with its ranking.
+table is_ranked_afresh(ranked: Ranked, change: Change) -> Bool {
+  :flights | :scope or :grouping          => false
+  :delays  | :grouping or :sheet or :week => false
+  _        | _                            => true
+}
+
+test "whatever ranks a table afresh, it shows from its first row, and the page stays put" {
+  set_time_limit(240s)
+
+  ranked = each(Ranked.all)
+  tab = open_foggy_week()
+  trace_long_day(tab, 30)
+  for target in ranked.clicks.split(',') { tab.click(target) }
+  for change in Change.all.filter(it => is_ranked_afresh(ranked, it)) {
+    if change == :cleared { make(tab, :dragged) }
+    tab.scroll_by(css(ranked.selector), 0.0, 120.0)
+    expect (change, scrolled(tab, ranked.selector) > 100.0) == (change, true)
+    make(tab, change)
+    expect (change, scrolled(tab, ranked.selector)) == (change, 0.0)
+    expect tab.bounding_box(css(".masthead")).y == 0.0
+  }
+}
+
+test "tracing a row, or letting it go, leaves its table where it was" {
+  set_time_limit(120s)
+
+  ranked = each(Ranked.by_flight, Ranked.by_reason, Ranked.flights)
+  tab = open_foggy_week()
+  trace_long_day(tab, 30)
+  tab.click(ranked.clicks)
+  tab.scroll_by(css(ranked.selector), 0.0, 300.0)
+  links = "{ranked.selector} .row-link"
+  name = tab.texts(css(links))[first_in_sight(tab, ranked.selector) + 1]
+  for target in [css(links, text: name), "Stop tracing"] {
+    tab.click(target)
+    expect scrolled(tab, ranked.selector) == 300.0
+  }
+}
+
+test "the ranking keeps the order that was chosen for it when the period changes" {
+  tab = open_foggy_week()
+  tab.click("Own")
+  tab.scroll_by(css(".ranking"), 0.0, 600.0)
+  tab.click("Tue 5")
+  expect tab.texts(css(".ranking th[aria-sort=ascending]")) == ["Own"]
+  expect scrolled(tab, ".ranking") == 0.0
 }
