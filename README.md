@@ -14,6 +14,7 @@ A week of flights in aircraft lanes, with each late departure traced back throug
 - **Drag across the hourly chart** or the lanes' ruler to rank a period's original delays. *Started in this period* follows them forward, however far they go. *Felt in this period* follows the period's late departures back.
 - **Rank by flight, by reason or by airport.** A reason's or an airport's row has its own, knock-on and total minutes, the number of flights on which those started (its delays), and the number that its knock-on hit. The button above the ranking downloads all its rows as CSV, by total.
 - **Choose a reason or an airport** to trace it. The lanes light the flights on which its minutes started, those that they fell on and those that they passed through, and move to its largest delay. The hourly chart shows its part of each hour, and the panel lists its delays. It stays chosen until it leaves the ranking, the grouping changes, a flight is chosen, you stop tracing, or another week opens.
+- The ranking shows from its first row whenever the period, the week or sheet, the grouping, started or felt, or the turn times change. Choosing a row doesn't move it. The table of flights and a chosen row's delays go back to their first rows too, when one of those changes what they list.
 - Drag the lanes to pan, and pinch or use the buttons to zoom. **Table** lists the flights, reaches any of them from the keyboard, and downloads the results.
 
 ## The rules

@@ -84,6 +84,14 @@ view Ranking() {
   live table =
     data_table.table(@cause_rows, row => row.id, @columns, default_sort: "-total", is_paged: false)
 
+  // A key would also do this, but would lose the order that was chosen for the table.
+  task show_first_row {
+    restart on source.sheet, source.turns, focus.period, focus.scope
+
+    await next_draw()
+    document.element("div.ranking").scroll_top = 0
+  }
+
   <data_table.Table
     class="ranking"
     table={@table}

@@ -66,6 +66,13 @@ view FlightTable() {
   live table =
     data_table.table(@rows, row => "{row.leg}", @columns, default_sort: "-delay", is_paged: false)
 
+  task show_first_row {
+    restart on source.sheet, source.turns, focus.period
+
+    await next_draw()
+    document.element("div.flight-table").scroll_top = 0
+  }
+
   <DataTable
     class="flight-table"
     table={@table}

@@ -1,5 +1,6 @@
 // The chosen reason or airport: its figures, how long it was felt, and the delays that it's made
 // of.
+import browser
 import fields
 import extra/data_table { column }
 import ../focus
@@ -53,6 +54,13 @@ view Delays() {
   ]
   live table =
     data_table.table(@rows, row => "{row.leg}", @columns, default_sort: "-minutes", is_paged: false)
+
+  task show_first_row {
+    restart on source.turns, focus.period, focus.scope
+
+    await next_draw()
+    document.element("div.delays").scroll_top = 0
+  }
 
   <data_table.Table class="delays" table={@table} label="Its delays" cards={false}>
     view cell(row, field) {
