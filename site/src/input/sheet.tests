@@ -369,3 +369,29 @@ test "an airport or a flight's number may be TBD, TBA or TBC" (capitals: u8) {
   sheet = read_sheet("{headings},from,to\n{good_row.replace("F1", cell)},{cell},{cell}")
   expect sheet.flights.map(it => "{it.number} {it.from} {it.to}") == ["{word} {word} {word}"]
 }
+
+const first_export = "date,flight,aircraft,std,sta,atd,ata\n2027-03-01,A,N,06:00,08:00,06:05,08:05"
+
+const headings_differ =
+  "Its headings differ from the first row's. Give every export the same columns, in the same order."
+
+test "a second export whose columns are in another order gets the sheet refused" {
+  sheet = read_sheet("""
+    {first_export}
+    date,flight,aircraft,std,atd,sta,ata
+    2027-03-02,B,N,06:00,06:10,08:00,08:10
+    """)
+  expect sheet.flights.map(it => it.delay()) == []
+  expect sheet.problems == [Problem { line: 3, message: headings_differ }]
+}
+
+test "a second export with other names for the same columns only loses its headings" {
+  sheet = read_sheet("""
+    {first_export}
+    Date,Flt,Tail,STD,STA,ATD,ATA
+    2027-03-02,B,N,06:00,08:00,06:10,08:10
+    """)
+  expect Week(sheet.flights, Turns {}).legs.map(it => (it.flight.number[..], it.split.new))
+    == [("A", 5), ("B", 10)]
+  expect sheet.problems.map(it => Int(it.line)) == [3]
+}
