@@ -27,7 +27,7 @@ type Unreadable { why: Text }
 
 pub fn read_sheet(text: Str) -> Sheet {
   claim if read_grid(text) returns grid {
-    accounts_for(grid, result)
+    accounts_for(grid, result) and headings_agree(grid)
   } else {
     result.flights.is_empty() and result.problems.size == 1
   }
@@ -95,6 +95,21 @@ pub proof fn no_mark_connects_flights(text: Str, turns: Turns) {
 
 spec fn is_listed(line: Int, problems: [Problem]) -> Bool {
   any problem in problems { problem.line == line }
+}
+
+// Any row that has all the needed headings gives each column the meaning that it's read with. A
+// column that a row doesn't reach means nothing there.
+spec fn headings_agree(grid: Grid) -> Bool {
+  every row in grid.rows {
+    is_headings = every column: Column {
+      not column.is_needed or any cell in row.cells { column_headed(cell) == column }
+    }
+
+    not is_headings or every at: Size {
+      meant: Column? = if at < row.cells.size { column_headed(row.cells[at]) } else { none }
+      meant == if at < grid.columns.size { grid.columns[at] } else { none }
+    }
+  }
 }
 
 fn read_grid(text: Str) -> Grid {

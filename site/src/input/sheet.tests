@@ -395,3 +395,81 @@ test "a second export with other names for the same columns only loses its headi
     == [("A", 5), ("B", 10)]
   expect sheet.problems.map(it => Int(it.line)) == [3]
 }
+
+// How one export's columns may differ from another's. A column that's none is of no use here.
+type Rearrangement = swap(u8, u8) | insert(u8, Column?) | replace(u8, Column?) | pad | drop_last
+
+fn rearranged(take columns: List<Column?>, changes: [Rearrangement]) -> List<Column?> {
+  for change in changes {
+    match change {
+      :swap(one, other) => columns.swap(Int(one) % columns.size, Int(other) % columns.size)
+      :insert(at, column) => columns.insert(Int(at) % (columns.size + 1), column)
+      :replace(at, column) => columns[Int(at) % columns.size] = column
+      :pad => columns.push(none)
+      :drop_last => columns.truncate(max(1, columns.size - 1))
+    }
+  }
+
+  columns
+}
+
+table cell_under(column: Column) -> Str {
+  :flight            => "#"
+  :aircraft          => "N"
+  :crew              => "X"
+  :from              => "EDI"
+  :to                => "LHR"
+  :date              => "2027-03-01"
+  :planned_departure => "2027-03-01 06:00"
+  :planned_arrival   => "08:00"
+  :actual_departure  => "06:10"
+  :actual_arrival    => "08:15"
+  :note              => "Fog"
+}
+
+// Headings, in one of their spellings, and a flight under them.
+fn export_of(columns: [Column?], number: Str, spelling: u8) -> Text {
+  names = columns.map(it => {
+    column = it else return if spelling % 2 == 0 { "Gate" } else { "" }
+    spellings = "{column.name} {column.other_names}".words().list().map(name => "{name}")
+    name = spellings[Int(spelling) % spellings.size]
+    if spelling % 3 == 0 { name.upper_ascii() } else { name }
+  })
+
+  cells = columns.map(it => if it is some(column) { cell_under(column) } else { "7" })
+  "{names.join(",")}\n{cells.join(",").replace("#", number)}"
+}
+
+test "a later export's flights are read as they would be alone, or the sheet is refused" (
+  swaps: List<(u8, u8)>,
+  extras: List<Column?>,
+  changes: (Rearrangement?, Rearrangement?),
+  spellings: (u8, u8),
+) {
+  needed = Column.all.filter(it => it.is_needed).map(it => some(it))
+  first = rearranged(
+    Set.of(needed + copy extras).into_list(),
+    swaps.map(((one, other)) => Rearrangement.swap(one, other)),
+  )
+  last = rearranged(first, [changes.0, changes.1].filter_map(it => it))
+  exports = [
+    export_of(first, "A", spellings.0),
+    export_of(first, "B", spellings.1),
+    export_of(last, "C", spellings.1),
+  ]
+
+  sheet = read_sheet(exports.join("\n\n"))
+  place_of = Column.all.map(it => (first.find(it), last.find(it), last.count(other => other == it)))
+  if not needed.all(it => last.has(it)) {
+    expect sheet.flights.size >= 2
+  } else if place_of.all(((was, now, count)) => was == now and count <= 1) {
+    alone = exports.flat_map(it => read_sheet(it).flights)
+    expect alone.size == 3
+
+    // A row can't be longer than the first, even by cells that are of no use.
+    expect sheet.flights == alone[..if last.size > first.size { 2 } else { 3 }]
+    expect sheet.problems.map(it => Int(it.line))[..2] == [4, 7]
+  } else {
+    expect sheet == Sheet { problems: [Problem { line: 7, message: headings_differ }] }
+  }
+}
