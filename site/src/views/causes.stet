@@ -86,7 +86,7 @@ view Ranking() {
 
   // A key would also do this, but would lose the order that was chosen for the table.
   task show_first_row {
-    restart on source.sheet, source.turns, focus.period, focus.scope
+    restart on source.settings, source.turns, focus.period, focus.scope
 
     await next_draw()
     document.element("div.ranking").scroll_top = 0

@@ -67,7 +67,7 @@ view FlightTable() {
     data_table.table(@rows, row => "{row.leg}", @columns, default_sort: "-delay", is_paged: false)
 
   task show_first_row {
-    restart on source.sheet, source.turns, focus.period
+    restart on source.settings, source.turns, focus.period
 
     await next_draw()
     document.element("div.flight-table").scroll_top = 0
