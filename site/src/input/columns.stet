@@ -16,13 +16,21 @@ pub table Column    | is_needed: Bool | other_names: Str {
 
 pub fn Column.label(self) -> Text { @name.replace("_", " ") }
 
-// Case, spaces and punctuation don't matter.
-pub fn column_headed(heading: Str) -> Column? {
-  name = letters_of(heading)
-  Column.all.first_where(
-    it => letters_of(it.name) == name or it.other_names.words().any(other => other == name)
-  )
+// Every cell of a sheet is looked up here, in case its row is one of headings.
+const columns_by_name = index_names()
+
+fn index_names() -> Map<Text, Column> {
+  var columns = Map<Text, Column>()
+  for column in Column.all {
+    columns[letters_of(column.name)] = column
+    for name in column.other_names.words() { columns[name] = column }
+  }
+
+  columns
 }
+
+// Case, spaces and punctuation don't matter.
+pub fn column_headed(heading: Str) -> Column? { columns_by_name.get(letters_of(heading)) }
 
 fn letters_of(text: Str) -> Text {
   var letters = ""

@@ -97,22 +97,26 @@ spec fn is_listed(line: Int, problems: [Problem]) -> Bool {
   any problem in problems { problem.line == line }
 }
 
-// Any row that has all the needed headings gives each column the meaning that it's read with. A
-// column that a row doesn't reach means nothing there.
 spec fn headings_agree(grid: Grid) -> Bool {
-  every row in grid.rows {
-    is_headings = every column: Column {
-      not column.is_needed or any cell in row.cells { column_headed(cell) == column }
-    }
+  every row in grid.rows { not disagrees(row.cells, grid.columns) }
+}
 
-    not is_headings or every at: Size {
-      meant: Column? = if at < row.cells.size { column_headed(row.cells[at]) } else { none }
-      meant == if at < grid.columns.size { grid.columns[at] } else { none }
-    }
+// A row has all the needed headings, and gives some column another meaning than it's read with. A
+// column that a row doesn't reach means nothing there.
+spec fn disagrees(cells: [Text], columns: [Column?]) -> Bool {
+  is_headings = every column: Column {
+    not column.is_needed or any cell in cells { column_headed(cell) == column }
+  }
+
+  is_headings and any at: Size {
+    meant: Column? = if at < cells.size { column_headed(cells[at]) } else { none }
+    meant != if at < columns.size { columns[at] } else { none }
   }
 }
 
 fn read_grid(text: Str) -> Grid {
+  claim if succeeds { headings_agree(result) }
+
   separator = csv.guess_separator(text)
   repaired =
     csv.repair(text, separator, csv.Leniency { quotes: :allow_bare, trim_around_quotes: true })
@@ -126,6 +130,9 @@ fn read_grid(text: Str) -> Grid {
 
   var rows = List<WrittenRow>()
   while next_filled_row(edit reader) {
+    invariant every row in rows { not disagrees(row.cells, columns) }
+
+    if has_other_headings(reader.row, columns) { fail headings_differ(reader.line) }
     if hides_rows(reader.row, columns.size, separator) { fail quote_runs_on(reader.line) }
     rows.push(WrittenRow { line: reader.line, cells: reader.row })
   }
@@ -179,6 +186,26 @@ fn quote_runs_on(line: Size) -> Problem {
     line,
     message: "A quote here runs on into other rows, and would hide them. If it's a note of several lines, put the note on one line.",
   }
+}
+
+fn headings_differ(line: Size) -> Problem {
+  Problem {
+    line,
+    message: "Its headings differ from the first row's. Give every export the same columns, in the same order.",
+  }
+}
+
+// Whether a row begins another export, whose cells would be misread under these columns.
+fn has_other_headings(cells: [Text], columns: [Column?]) -> Bool {
+  claim result == disagrees(cells, columns)
+
+  meant = cells.map(cell => column_headed(cell))
+  if Column.all.any(it => it.is_needed and not meant.has(it)) { return false }
+  for at in 0..max(meant.size, columns.size) {
+    if (meant.get(at) else none) != (columns.get(at) else none) { return true }
+  }
+
+  false
 }
 
 fn read_headings(headings: [Text]) -> List<Column?> {

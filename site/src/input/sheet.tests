@@ -372,7 +372,7 @@ test "an airport or a flight's number may be TBD, TBA or TBC" (capitals: u8) {
 
 const first_export = "date,flight,aircraft,std,sta,atd,ata\n2027-03-01,A,N,06:00,08:00,06:05,08:05"
 
-const headings_differ =
+const other_headings =
   "Its headings differ from the first row's. Give every export the same columns, in the same order."
 
 test "a second export whose columns are in another order gets the sheet refused" {
@@ -382,7 +382,7 @@ test "a second export whose columns are in another order gets the sheet refused"
     2027-03-02,B,N,06:00,06:10,08:00,08:10
     """)
   expect sheet.flights.map(it => it.delay()) == []
-  expect sheet.problems == [Problem { line: 3, message: headings_differ }]
+  expect sheet.problems == [Problem { line: 3, message: other_headings }]
 }
 
 test "a second export with other names for the same columns only loses its headings" {
@@ -470,6 +470,6 @@ test "a later export's flights are read as they would be alone, or the sheet is 
     expect sheet.flights == alone[..if last.size > first.size { 2 } else { 3 }]
     expect sheet.problems.map(it => Int(it.line))[..2] == [4, 7]
   } else {
-    expect sheet == Sheet { problems: [Problem { line: 7, message: headings_differ }] }
+    expect sheet == Sheet { problems: [Problem { line: 7, message: other_headings }] }
   }
 }

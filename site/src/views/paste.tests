@@ -34,6 +34,16 @@ test "the dialog says what it will leave out, and closing it keeps the draft and
   expect tab.value(paste_field) == draft
 }
 
+test "the dialog won't trace a sheet whose rows of headings differ, and quotes the later one" {
+  tab = open_tab("/")
+  tab.click("Paste flights")
+  tab.paste(paste_field, "{headings}\n{one_flight}\nflight,aircraft,crew,std,atd,sta,ata")
+  expect tab.is_visible("No flights yet.") and tab.is_disabled("Trace the delays")
+  expect tab.texts(css(".problems li")) == [
+    "Line 3. Its headings differ from the first row's. Give every export the same columns, in the same order. flight,aircraft,crew,std,atd,sta,ata",
+  ]
+}
+
 test "a reload asks before it drops flights that were typed and not yet traced" {
   tab = open_tab("/")
   tab.click("Paste flights")
