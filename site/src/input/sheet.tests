@@ -473,3 +473,8 @@ test "a later export's flights are read as they would be alone, or the sheet is 
     expect sheet == Sheet { problems: [Problem { line: 7, message: other_headings }] }
   }
 }
+
+test "two headings for the destination are both named" {
+  expect problems_in("date,flight,aircraft,from,destination,std,sta,atd,To,ata")
+    == ["1: More than one heading means “to”: “destination” and “To”."]
+}
