@@ -1,4 +1,5 @@
 import ../rules/week { Leg, Turns, Week }
+import ./columns { names_for }
 
 const headings =
   "flight,aircraft,crew,planned departure,planned arrival,actual departure,actual arrival"
@@ -431,7 +432,7 @@ table cell_under(column: Column) -> Str {
 fn export_of(columns: [Column?], number: Str, spelling: u8) -> Text {
   names = columns.map(it => {
     column = it else return if spelling % 2 == 0 { "Gate" } else { "" }
-    spellings = "{column.name} {column.other_names}".words().list().map(name => "{name}")
+    spellings = names_for(column)
     name = spellings[Int(spelling) % spellings.size]
     if spelling % 3 == 0 { name.upper_ascii() } else { name }
   })
@@ -477,4 +478,19 @@ test "a later export's flights are read as they would be alone, or the sheet is 
 test "two headings for the destination are both named" {
   expect problems_in("date,flight,aircraft,from,destination,std,sta,atd,To,ata")
     == ["1: More than one heading means “to”: “destination” and “To”."]
+}
+
+test "each heading that clashes is named as it's written, and no other is" (
+  extras: List<(Column, u8)>,
+) {
+  var written = Column.all.map(it => (it, "{it.label()} 0"))
+  for at, (column, spelling) in extras {
+    spellings = names_for(column)
+    written.push((column, "{spellings[Int(spelling) % spellings.size].upper_ascii()} #{at}"))
+  }
+
+  refusal = problems_in(written.map(it => it.1).join(",")).join("")
+  for (column, heading) in written {
+    expect refusal.contains("“{heading}”") == extras.any(it => it.0 == column)
+  }
 }
