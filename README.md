@@ -90,6 +90,7 @@ The ticket left these open:
 - Flight numbers, aircraft, crews and airports are shown in capitals. Case, extra spaces and invisible characters don't tell two apart, but accents and punctuation do. An aircraft, crew or airport counts as blank if it has no letter or digit, or is N/A, #N/A or NULL. So does an aircraft or a crew that's just TBD, TBA or TBC, though an airport or a flight number may be any of those three. A row with no aircraft is left out and listed.
 - Dates are written as 2027-01-05, since 05/01/2027 could be either of two days. Times are all on one clock, or all have offsets and are shown in UTC. A time with no date is from 3 hours before to under 21 hours after the one it follows.
 - A row is left out, and listed, if it's canceled, repeated, unreadable or over 31 days from the middle of the rest. So is a flight that has left and not landed, whose delay is therefore in no total. Blank rows are skipped.
+- Case, spaces and punctuation don't matter in a **heading**, except that a T and an O with a mark or a space between them, as in T/O or T.O., mean take-off, and that column is ignored. Plain "to" is the destination. If several headings mean the same, the sheet is refused, and the message names them as they're written.
 - A later row that has all six needed headings is a **row of headings**, as when one export is pasted under another. If it gives every column the meaning that the first does, it's left out and listed. Otherwise the whole sheet is refused at its line, even if only an optional column, such as the note, is added or missing. A heading that the page doesn't know means the same as none.
 - A whole sheet is refused, with the line and the reason, if its headings won't do or it isn't valid CSV. So is one in which stray quotes, such as two ditto marks, make one cell of several rows. A cell of several lines is taken for that if it would split into six or more with two times among them, if its row is too long, or if it's among headings that have two times. Any other is taken as written. A real note that lists numbers may be refused in this way, since that's better than lost rows, and the message says to put it on one line.
 - The flights' download has a space for each line break in a note (LF, CR or CR LF), so that it can be opened here again. The page keeps the note as it was pasted.

@@ -1,4 +1,5 @@
 // The columns of a pasted sheet, and the headings that each may have.
+import unicode
 
 pub table Column    | is_needed: Bool | other_names: Str {
   flight            | true            | "flightnumber flightno flt"
@@ -29,8 +30,16 @@ fn index_names() -> Map<Text, Column> {
   columns
 }
 
-// Case, spaces and punctuation don't matter.
-pub fn column_headed(heading: Str) -> Column? { columns_by_name.get(letters_of(heading)) }
+// Case, spaces and punctuation don't matter, except that T/O is short for take-off.
+pub fn column_headed(heading: Str) -> Column? {
+  name = letters_of(heading)
+  if name == "to" and has_letters_apart(heading) { none } else { columns_by_name.get(name) }
+}
+
+fn has_letters_apart(heading: Str) -> Bool {
+  parts = unicode.split_where(heading, it => it.is_space() or unicode.is_punctuation_or_symbol(it))
+  parts.count(part => not letters_of(part).is_empty()) > 1
+}
 
 fn letters_of(text: Str) -> Text {
   var letters = ""

@@ -215,11 +215,16 @@ fn read_headings(headings: [Text]) -> List<Column?> {
     fail Unreadable { why: "The first row has no heading for: {missing.join(", ")}." }
   }
 
-  if Column.all.first_where(it => columns.count(other => other == it) > 1) is some(repeated) {
-    fail Unreadable { why: "More than one heading means “{repeated.label()}”." }
-  }
+  clashes = Column.all.filter_map(it => clash_over(it, headings))
+  if not clashes.is_empty() { fail Unreadable { why: clashes.join(" ") } }
 
   columns
+}
+
+fn clash_over(column: Column, headings: [Text]) -> Text? {
+  rivals = headings.filter(it => column_headed(it) == column).map(it => "“{unicode.trim(it)}”")
+  if rivals.size < 2 { return none }
+  "More than one heading means “{column.label()}”: {rivals.join(" and ")}."
 }
 
 fn cells_of(texts: [Text], columns: [Column?]) -> Cells {
