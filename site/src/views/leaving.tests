@@ -1,4 +1,6 @@
-import test_tabs { BrowserTab, open_tab }
+import json
+import test_tabs { BrowserTab, open_blank_tab, open_tab }
+import ../source { Settings }
 import ./steps { paste_field }
 
 with test_tabs
@@ -14,7 +16,8 @@ const other_sheet = "date,flight,aircraft,std,sta,atd,ata\n2027-03-01,C,M,06:00,
 
 fn leave_dialog_with(tab: BrowserTab, text: Str, button: Str) {
   tab.click("Paste flights")
-  tab.type(paste_field, text)
+  tab.type(paste_field, "")
+  if text != "" { tab.paste(paste_field, text) }
   tab.click(button)
 }
 
@@ -46,4 +49,45 @@ test "after Clear and Cancel, the browser still asks about a traced sheet that i
   for button in ["Paste flights", "Clear", "Cancel"] { tab.click(button) }
   if shows_invented { open_foggy_week(tab) }
   expect asks_before_reload(tab) == asks
+}
+
+// What becomes of the saved copy of a tab's sheet.
+type Fate =
+  | saved
+  | no_room
+  | room_too_late
+  | no_room_since
+  | replaced
+  | replaced_and_put_back
+  | erased
+
+fn trace_own_sheet(tab: BrowserTab, fate: Fate) {
+  tab.set_storage_full(fate is :no_room | :room_too_late)
+  trace_sheet(tab, own_sheet)
+  tab.set_storage_full(fate is :no_room | :no_room_since)
+  if fate is :replaced | :replaced_and_put_back { save_elsewhere(tab, other_sheet) }
+  if fate == :replaced_and_put_back { save_elsewhere(tab, own_sheet) }
+  if fate == :erased { tab.store(:local, "knock-on", none) }
+}
+
+fn save_elsewhere(tab: BrowserTab, pasted: Str) {
+  tab.store(:local, "knock-on", json.encode(Settings { pasted, shows_pasted: true }))
+}
+
+test "the browser asks just when a reload wouldn't bring back the traced sheet, or the draft" {
+  set_time_limit(120s)
+
+  (fate, shows_invented) = (each(Fate.all), each(false, true))
+  draft = each(own_sheet, other_sheet, "")
+  tab = open_blank_tab()
+  save_elsewhere(tab, other_sheet)
+  tab.visit("/")
+  trace_own_sheet(tab, fate)
+  leave_dialog_with(tab, draft, "Cancel")
+  if shows_invented { open_foggy_week(tab) }
+  asked = asks_before_reload(tab)
+
+  tab.click("Paste flights")
+  kept = tab.value(paste_field)
+  expect asked == (kept != own_sheet or (draft != "" and kept != draft))
 }
