@@ -9,7 +9,7 @@ A week of flights in aircraft lanes, with each late departure traced back throug
 
 ## Using it
 
-- It opens on an invented week. **Paste flights** takes your own, as CSV, spreadsheet cells or a file, and has an example of the columns. The sheet that was traced last, in any tab, is kept in this browser, which asks before you leave a tab that has any other.
+- It opens on an invented week. **Paste flights** takes your own, as CSV, spreadsheet cells or a file, and has an example of the columns. The sheet that was traced last, in any tab, is kept in this browser, if there's room. The browser asks before you leave a tab whose traced sheet, or whose draft in the dialog, isn't the one that's kept, even while an invented week is showing.
 - **Click a flight** to light up its ancestors and descendants, and to see how its delay divides.
 - **Drag across the hourly chart** or the lanes' ruler to rank a period's original delays. *Started in this period* follows them forward, however far they go. *Felt in this period* follows the period's late departures back.
 - **Rank by flight, by reason or by airport.** A reason's or an airport's row has its own, knock-on and total minutes, the number of flights on which those started (its delays), and the number that its knock-on hit. The button above the ranking downloads all its rows as CSV, by total.

@@ -14,6 +14,9 @@ Settings is Json
 live saved = storage.slot("knock-on", Settings {})
 live saved_turns = storage.slot("knock-on-turns", Turns {})
 
+// What a reload would find. It's never written, since a slot keeps a value that it failed to save.
+live stored = storage.slot("knock-on", Settings {})
+
 // Each tab has its own copy, so that another can't swap the week in the middle of an analysis.
 pub var settings = @saved.value
 pub var turns = @saved_turns.value
@@ -46,7 +49,7 @@ pub fn reopen_pasted() {
   @saved.change(it => it = Settings { ..it, shows_pasted: true })
 }
 
-pub fn is_saved(pasted: Str) -> Bool { @saved.value.pasted == pasted and not @saved.has_failed }
+pub fn would_be_lost(pasted: Str) -> Bool { not pasted.is_blank() and pasted != @stored.value.pasted }
 
 pub fn set_turns(wanted: Turns) {
   @turns = wanted

@@ -43,8 +43,8 @@ view PasteButton() {
   // The draft outlives the dialog, so that a stray click outside it loses nothing.
   var draft = source.settings.pasted
 
-  task guard_draft {
-    run while not @draft.is_blank() and not source.is_saved(@draft)
+  task guard_flights {
+    run while source.would_be_lost(source.settings.pasted) or source.would_be_lost(@draft)
 
     await router.ask_before_leaving("Leave, and lose the flights that you pasted?")
   }
