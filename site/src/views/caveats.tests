@@ -1,5 +1,5 @@
 import json
-import test_tabs { css, open_tab }
+import test_tabs { BrowserTab, css, open_tab }
 import ../input/sheet { read_sheet }
 import ../source { Settings }
 import ./steps { headings, paste_field, ranking, trace_rows }
@@ -111,4 +111,51 @@ test "a column of take-off times isn't the destination" {
   tab.click("By airport")
   expect ranking(tab) == ["{row} | 0 | 60 | 60"]
   expect tab.count(css(".bar")) == 2 and tab.count(css(".caveats")) == 0
+}
+
+// Traces a flight that's planned for 06:00 to 07:00, and returns what there is to check.
+fn doubts_if_flown(tab: BrowserTab, left: Str, landed: Str) -> List<Text> {
+  row = "2027-03-01,A,N,06:00,07:00,{left},{landed}"
+  trace_rows(tab, [row], "date,flight,aircraft,std,sta,atd,ata")
+  if tab.count(css(".caveats")) == 0 { return [] }
+  if tab.attribute(css(".caveats"), "open") is none { tab.click(css(".caveats summary")) }
+  tab.texts(css(".caveats li"))
+}
+
+test "a flight that left over 720 minutes late is pointed out, and counts in full" {
+  set_time_limit(120s)
+
+  tab = open_tab("/")
+  expect doubts_if_flown(tab, "18:00", "19:00") == []
+  expect tab.texts(css(".summary dd")) == ["0", "0", "720", "0"]
+  for (left, landed, late) in [("18:01", "19:01", "721"), ("2027-03-11 06:05", "07:05", "14,405")] {
+    expect doubts_if_flown(tab, left, landed) == [
+      "A, Mon 1 06:00: left {late} minutes late, so its actual departure may be on the wrong day.",
+    ]
+    expect tab.texts(css(".summary dd")) == ["0", "0", late, "0"]
+  }
+}
+
+test "a flight that lost over 720 minutes en route is pointed out, and counts in full" {
+  set_time_limit(120s)
+
+  tab = open_tab("/")
+  expect doubts_if_flown(tab, "06:05", "19:05") == []
+  for (landed, lost) in [("19:06", "721"), ("2027-03-02 07:05", "1,440")] {
+    expect doubts_if_flown(tab, "06:05", landed) == [
+      "A, Mon 1 06:00: lost {lost} minutes en route, so its actual arrival may be on the wrong day.",
+    ]
+    expect tab.texts(css(".verdict"))
+      == ["Left 5 min late, all of it new. It lost {lost} min en route."]
+  }
+}
+
+test "a flight that's pointed out for leaving early says how early" {
+  (left, landed, doubts, verdict) =
+    each(("04:00", "05:00", 1, "Left 120 min early."), ("05:00", "06:00", 0, "Left on time."))
+  tab = open_tab("/")
+  expect doubts_if_flown(tab, left, landed).size == doubts
+  expect tab.is_visible("0 min of departure delay")
+  tab.click("A, Mon 1 06:00")
+  expect tab.texts(css(".verdict")) == [verdict]
 }
