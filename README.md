@@ -83,7 +83,8 @@ The ticket left these open:
 - **Ready** is 30 minutes after arrival for a plane and 25 for a crew, which **Turn times** changes. If the timetable planned a shorter turn, that's used, so an arrival that's on time is never blamed.
 - After a **swap**, a plane or crew may be due in after the flight was due out, and is then ready when it lands. The late one that was ready last is still credited, and for no more than its own lateness. The rest of the wait is new, and is pointed out. So if the crew is 50 minutes late, the plane is 5 late and ready last, and the flight leaves 60 late, 5 are inherited and 55 are new.
 - An **original delay** is a flight's new minutes, and any that it lost en route. The minutes that it **caused** are departure minutes: its own, and its share of later flights'. When only part of a delay is passed on, each share shrinks in proportion, to whole minutes. A flight that only passed a delay on is lit, but isn't ranked.
-- Leaving early counts as no delay. A flight that left more than 60 minutes early is listed among the things to check, since its actual departure may be on the wrong day. With no date on that time, a delay of 23 hours or more can still go unnoticed.
+- Leaving early counts as no delay. A flight that left more than 60 minutes early is listed among the things to check, since its actual departure may be on the wrong day, and its panel says how early it left. With no date on that time, a delay of 23 hours or more can still go unnoticed.
+- The page can't know the right day for a time. A flight that left **more than 720 minutes late** gets one thing to check, which gives the minutes and says that its actual departure may be on the wrong day. One that **lost more than 720 minutes en route** gets one that says so of its actual arrival. A flight that did both gets both, and they all count in full.
 - A night on the ground absorbs delay as any other ground time does.
 - A period is whole hours, and a flight belongs to the hour in which it was due to leave.
 - Two flights of a plane or crew that overlap, or were flown out of their planned order, pass on nothing, and the page points them out.

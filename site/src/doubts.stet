@@ -1,22 +1,20 @@
-// Finds the departures and connections that look wrong. A slip in the data can hide a delay, or
-// make an inherited one look new.
+// Finds the times and connections that look wrong. A slip in the data can hide a delay, make one
+// up, or make an inherited one look new.
 import ./rules/flight { Flight }
 import ./rules/split { Resource }
 import ./rules/week { Week }
 import ./words
 
-// A flight that seems to have left more minutes early than this may really have left a day later.
-const most_believably_early = 60
+// A flight that seems to have lost more minutes than this, at the gate or en route, may have a time
+// on the wrong day.
+const most_believably_lost = 720
 
 pub fn doubts_about(week: Week) -> List<Text> {
   var doubts = List<Text>(), last_of = Map<(Resource, Text), Size>()
   for at, leg in week.legs {
     flight = leg.flight
-    early = flight.planned.departure - flight.actual.departure
-    if early > most_believably_early {
-      doubts.push(
-        "{words.name(flight)}: left {early.with_commas()} minutes early, so its actual departure may be on the wrong day."
-      )
+    for (what, time) in odd_times(flight) {
+      doubts.push("{words.name(flight)}: {what}, so its actual {time} may be on the wrong day.")
     }
 
     crews = flight.crews.map(name => (Resource.crew, name))
@@ -31,6 +29,24 @@ pub fn doubts_about(week: Week) -> List<Text> {
   }
 
   doubts
+}
+
+// What's hard to believe of a flight, and which of its actual times says so.
+fn odd_times(flight: Flight) -> List<(Text, Text)> {
+  var odd = List<(Text, Text)>()
+  if flight.is_oddly_early() {
+    odd.push(("left {flight.minutes_early().with_commas()} minutes early", "departure"))
+  }
+
+  if flight.delay() > most_believably_lost {
+    odd.push(("left {flight.delay().with_commas()} minutes late", "departure"))
+  }
+
+  if flight.lost_en_route() > most_believably_lost {
+    odd.push(("lost {flight.lost_en_route().with_commas()} minutes en route", "arrival"))
+  }
+
+  odd
 }
 
 fn doubt(previous: Flight, next: Flight) -> Text? {

@@ -49,6 +49,8 @@ pub fn due(flight: Flight) -> Text {
 }
 
 pub fn verdict(leg: Leg) -> Text {
+  if leg.flight.is_oddly_early() { return "Left {minutes(leg.flight.minutes_early())} early." }
+
   delay = leg.flight.delay()
   if delay == 0 { return "Left on time." }
   source = leg.split.source else return "Left {minutes(delay)} late, all of it new."

@@ -39,7 +39,8 @@ test "a delay of 22 hours that has no date counts as none, and is pointed out" {
 
   trace_rows(tab, ["A,N,X,2027-03-01 08:00,09:00,2027-03-02 06:00,07:00"])
   expect tab.texts(css(".summary dd")) == ["0", "0", "1,320", "0"]
-  expect tab.count(css(".caveats")) == 0
+  expect tab.texts(css(".caveats li"))
+    == ["A, Mon 1 08:00: left 1,320 minutes late, so its actual departure may be on the wrong day."]
 }
 
 test "a flight that left over an hour early is pointed out, and stays in the week" {
