@@ -45,15 +45,17 @@ These are proved for any flights and turn times, whenever the calculation return
 - A period's summary, and each hour's totals, add up just the flights that were due to leave then.
 - Every flight that was read is in the week once, and in its own aircraft's lane once.
 - Once a sheet has been cut into rows, each row either becomes a flight or is listed once as left out. No flight is made up, and no two have the same number, aircraft and planned departure. A sheet that can't be cut into rows gives no flights, and one reason.
+- A sheet gives no flights if a later row has all six needed headings, and gives any column another meaning than the one that it's read with. What each heading means, that the columns are read as the first row says, and that a sheet whose headings agree isn't refused, are only tested.
 
 The proofs begin with a sheet's rows, and end with the values that the views are given. These are only tested:
 
-- Cutting the text into rows, with their line numbers, and choosing which rows to leave out. Generated sheets check both, row by row.
-- Reading headings, cells and times, telling which names are the same, saving, the downloads, and the invented weeks. Generated sheets check that a mark for no aircraft or no crew, such as a dash or tbd, reads just as a blank does, however it's capitalized. Generated notes check that none gets the flights' download refused, and that the ranking's guards a name in the same way.
+- Cutting the text into rows, with their line numbers, and choosing which rows to leave out. Generated sheets check both, row by row. Generated exports, one under another, check that each is read as it would be alone, or that the sheet is refused at the headings that differ.
+- Reading headings, cells and times, telling which names are the same, saving, the downloads, and the invented weeks. Every heading is tried with marks, spaces and invisible characters in it. Generated sheets check that a mark for no aircraft or no crew, such as a dash or tbd, reads just as a blank does, however it's capitalized. Generated notes check that none gets the flights' download refused, and that the ranking's guards a name in the same way.
 - Splitting a crew's cell into names, keeping N/A whole, and joining the names again. Generated cells and downloads check these. Generated weeks check that reordering the crews changes neither the flights' order nor any origin's share, of which the rankings are made.
-- Pointing out departures and connections that look wrong. Generated weeks check that each flight that left more than 60 minutes early is pointed out for it once, and no other is. They also check that each connection that wasn't made is pointed out, as is each flight whose wait for a plane or crew counts as new.
+- Asking before a tab is left. Page tests reload with the sheet saved, unsaved, replaced or erased, with three drafts and with either week showing, and expect a question just when something doesn't come back.
+- Pointing out times and connections that look wrong. Generated weeks check that each flight that left more than 60 minutes early or 720 late, or lost more than 720 en route, is pointed out for it once, and no other is. Generated flights check that an actual time that's moved by whole days is always pointed out or left out. The weeks also check that each connection that wasn't made is pointed out, as is each flight whose wait for a plane or crew counts as new.
 - Putting a flight's minutes under its own note, telling which notes are one reason, the rows' names, the order of ties, the counts of delays and flights hit, and a row's last departure. Generated weeks compare both rankings, in full, with a plain count.
-- Handing the open flights, turn times, period and chosen flight or row to the calculation, keeping or dropping a chosen row, and all that the page draws. Page tests compare its figures, bars and lines with mornings that were worked out by hand, and try a week of 10,000 flights, with and without a different note on each. Zooming with Ctrl and the wheel has no test, since a test's wheel comes without the Ctrl.
+- Handing the open flights, turn times, period and chosen flight or row to the calculation, keeping or dropping a chosen row, and all that the page draws. Page tests compare its figures, bars and lines with mornings that were worked out by hand, and try a week of 10,000 flights, with and without a different note on each. They scroll each ranked table, and check which changes bring back its first row. Zooming with Ctrl and the wheel has no test, since a test's wheel comes without the Ctrl.
 - That the calculation returns. It checks as it runs that no number overflows and that each position is in the week, and would stop if either failed.
 
 ## Several crews
@@ -64,7 +66,7 @@ The proofs begin with a sheet's rows, and end with the values that the views are
 - The panel has a line for each crew, and each thing to check names one. The table and the flights' download join them with "/". The panel, the table and the download keep the cell's order.
 - The table's Crew filter lists whole cells, such as X/Y. Its search finds a crew's flights whoever it flew with.
 
-The ticket left these open:
+The owner has confirmed these two choices:
 
 - **N/A** and #N/A have a slash, and still mean no crew, alone or among names. So X/N/A is just X, and rows that end that way aren't connected by crews called N and A. Two crews that really are called N and A can be written N+A or N / A. The table and the download have N / A, so that the download opens again with both.
 - **Of late crews that were ready in the same minute,** the one that arrived later against its plan is credited, and then the one whose name sorts first. Only that one is marked in the panel, even if the others came off the same flight. A tie with the plane still goes to the plane.
