@@ -49,7 +49,9 @@ pub fn reopen_pasted() {
   @saved.change(it => it = Settings { ..it, shows_pasted: true })
 }
 
-pub fn would_be_lost(pasted: Str) -> Bool { not pasted.is_blank() and pasted != @stored.value.pasted }
+pub fn would_be_lost(pasted: Str) -> Bool {
+  not pasted.is_blank() and pasted != @stored.value.pasted
+}
 
 pub fn set_turns(wanted: Turns) {
   @turns = wanted

@@ -73,12 +73,14 @@ test "a bad row is left out with a reason, and the others are kept" {
 test "a sheet that can't be read at all says why" {
   expect problems_in("flight,tail,std,sta")
     == ["1: The first row has no heading for: actual departure, actual arrival."]
-  expect problems_in("{headings},tail") == ["1: More than one heading means “aircraft”: “aircraft” and “tail”."]
+  expect problems_in("{headings},tail")
+    == ["1: More than one heading means “aircraft”: “aircraft” and “tail”."]
   expect problems_in("{headings}\n\"F1,A") == ["2: This isn't valid CSV: a quote isn't closed."]
 }
 
 test "headings that can't be used are reported on their own line" {
-  expect problems_in("\n\n{headings},tail") == ["3: More than one heading means “aircraft”: “aircraft” and “tail”."]
+  expect problems_in("\n\n{headings},tail")
+    == ["3: More than one heading means “aircraft”: “aircraft” and “tail”."]
 }
 
 test "an empty row of a spreadsheet can be copied along above the headings" {
