@@ -1,5 +1,5 @@
 import test_tabs { css, open_blank_tab, open_tab }
-import ./views/steps { headings, open_example, open_noted, trace_rows }
+import ./views/steps { drop_sheet, headings, open_example, open_noted, sheet_of, trace_sheet }
 
 with test_tabs
 
@@ -43,7 +43,7 @@ test "a first visit in a short window opens at the top" {
 
 test "a week with no delays says so" {
   tab = open_tab("/")
-  trace_rows(tab, ["Z1,N1,X,2027-03-01 10:00,11:00,09:55,10:50"])
+  trace_sheet(tab, sheet_of(["Z1,N1,X,2027-03-01 10:00,11:00,09:55,10:50"]))
   expect tab.is_visible("No delays") and tab.is_visible("0 min of departure delay")
   tab.click("Z1, Mon 1 10:00")
   expect tab.texts(css(".verdict")) == ["Left on time."]
@@ -53,7 +53,7 @@ test "saved settings that are damaged, or have no flights, still give a page" {
   tab = open_tab("/")
   tab.store(:local, "knock-on", each("oops", `{"pasted":"oops","shows_pasted":true}`))
   tab.reload()
-  trace_rows(tab, ["Z1,N1,X,2027-03-01 10:00,11:00,10:20,11:20"])
+  trace_sheet(tab, sheet_of(["Z1,N1,X,2027-03-01 10:00,11:00,10:20,11:20"]))
   expect tab.is_visible("20 min of departure delay")
 }
 
@@ -76,9 +76,7 @@ test "a week of ten thousand flights adds up" {
   }
 
   tab = open_tab("/")
-  tab.add_file("week.csv", "text/csv", text.bytes)
-  tab.click("Paste flights")
-  tab.drop_files(css(".paste-zone"), ["week.csv"])
+  drop_sheet(tab, text)
   tab.click("Trace the delays")
   expect tab.texts(css(".summary dd")) == ["176,400", "0", "25,200", "21,600"]
 }
@@ -97,9 +95,7 @@ test "ten thousand reasons can be ranked, traced and downloaded, as can an airpo
   }
 
   tab = open_tab("/")
-  tab.add_file("week.csv", "text/csv", text.bytes)
-  tab.click("Paste flights")
-  tab.drop_files(css(".paste-zone"), ["week.csv"])
+  drop_sheet(tab, text)
   tab.click("Trace the delays")
   tab.click("By reason")
   expect tab.texts(css(".ranking .row-link"))[..3] == ["Note 000 0", "Note 000 16", "Note 000 24"]

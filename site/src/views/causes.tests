@@ -1,6 +1,9 @@
 import csv
 import test_tabs { BrowserTab, css, open_tab }
-import ./steps { brush_hours, open_example, open_fog, open_noted, ranking, trace_rows }
+import ./steps {
+  brush_hours, open_example, open_four_flights, open_noted, punctual_fleet, ranking, sheet_of,
+  trace_sheet,
+}
 
 with test_tabs
 
@@ -47,9 +50,9 @@ test "the lanes' ruler can be brushed too" {
 
 test "a cause on another day, in a lane far below, is brought into view" {
   tab = open_tab("/")
-  rows = List.filled_by(80, n => "A{n},A{n},,2027-03-01 10:00,11:00,10:00,11:00")
+  rows = punctual_fleet()
     + ["B1,A0,,2027-03-02 10:00,11:00,10:50,11:50", "Z1,Z,,2027-03-05 10:00,11:00,10:20,11:20"]
-  trace_rows(tab, rows.map(row => row[..]))
+  trace_sheet(tab, sheet_of(rows))
   tab.click("Trace Z1, Fri 5 10:00")
   expect tab.texts(css("[data-kin=chosen] .code")) == ["Z1"]
   expect tab.bounding_box(css("[data-kin=chosen] .bar")).overlaps(tab.bounding_box(css("#lanes")))
@@ -62,7 +65,7 @@ fn groups(tab: BrowserTab) -> List<Text> {
 }
 
 test "the ranking opens by flight, and can be by reason or by airport" {
-  tab = open_fog()
+  tab = open_four_flights()
   expect tab.texts(css("[aria-label=Grouping] [aria-pressed=true]")) == ["By flight"]
   by_flight = ranking(tab)
   tab.click("By reason")
@@ -81,7 +84,7 @@ test "the ranking opens by flight, and can be by reason or by airport" {
 }
 
 test "reasons and airports follow the period, started or felt, and a reason keeps its spelling" {
-  tab = open_fog()
+  tab = open_four_flights()
   tab.click("By reason")
   brush_hours(tab, 7.2, 7.8)
   expect groups(tab) == ["Fog | 10 | 5 | 15 | 1 delay · hit 1 flight"]
@@ -141,7 +144,7 @@ fn downloaded(tab: BrowserTab) -> List<Text> {
 }
 
 test "the download has every row by total, however the table is sorted" {
-  tab = open_fog()
+  tab = open_four_flights()
   tab.click("By reason")
   tab.click("Total")
   expect ranking(tab)[0].starts_with("No reason given")
@@ -154,7 +157,7 @@ test "the download has every row by total, however the table is sorted" {
 }
 
 test "the download follows the grouping, the period, and started or felt" {
-  tab = open_fog()
+  tab = open_four_flights()
   brush_hours(tab, 7.2, 7.8)
   tab.click("Felt in this period")
   expect downloaded(tab) == [

@@ -2,15 +2,14 @@ import json
 import test_tabs { BrowserTab, css, open_tab }
 import ../input/sheet { read_sheet }
 import ../source { Settings }
-import ./steps { headings, paste_field, ranking, trace_rows }
+import ./steps { headings, paste_field, ranking, sheet_of, trace_sheet }
 
 with test_tabs
 
 test "rows that were left out and connections that look wrong stay on show" {
   tab = open_tab("/")
   expect tab.count(css(".caveats")) == 0
-  tab.click("Paste flights")
-  tab.paste(paste_field, """
+  trace_sheet(tab, """
     {headings},from,to
     Z1,N1,X,2027-03-01 10:00Z,11:00Z,10:30Z,11:30Z,EDI,DUB
     Z2,N2,X,2027-03-01 11:00Z,12:00Z,11:20Z,12:20Z,DUB,EDI
@@ -18,7 +17,6 @@ test "rows that were left out and connections that look wrong stay on show" {
     Z4,N1,,2027-03-01 15:00Z,16:00Z,,,EDI,AMS
     Z5,N1,,2027-03-01 17:00Z,18:00Z,17:00Z,18:00Z,AMS,EDI
     """)
-  tab.click("Trace the delays")
   tab.click("4 things to check in your flights")
   expect tab.texts(css(".caveats li")) == [
     "Line 5 was left out. It has no actual times, so it's taken as canceled.",
@@ -31,13 +29,13 @@ test "rows that were left out and connections that look wrong stay on show" {
 
 test "a delay of 22 hours that has no date counts as none, and is pointed out" {
   tab = open_tab("/")
-  trace_rows(tab, ["A,N,X,2027-03-01 08:00,09:00,06:00,07:00"])
+  trace_sheet(tab, sheet_of(["A,N,X,2027-03-01 08:00,09:00,06:00,07:00"]))
   expect tab.is_visible("0 min of departure delay")
   tab.click("1 thing to check in your flights")
   expect tab.texts(css(".caveats li"))
     == ["A, Mon 1 08:00: left 120 minutes early, so its actual departure may be on the wrong day."]
 
-  trace_rows(tab, ["A,N,X,2027-03-01 08:00,09:00,2027-03-02 06:00,07:00"])
+  trace_sheet(tab, sheet_of(["A,N,X,2027-03-01 08:00,09:00,2027-03-02 06:00,07:00"]))
   expect tab.texts(css(".summary dd")) == ["0", "0", "1,320", "0"]
   expect tab.texts(css(".caveats li"))
     == ["A, Mon 1 08:00: left 1,320 minutes late, so its actual departure may be on the wrong day."]
@@ -45,11 +43,11 @@ test "a delay of 22 hours that has no date counts as none, and is pointed out" {
 
 test "a flight that left over an hour early is pointed out, and stays in the week" {
   tab = open_tab("/")
-  trace_rows(tab, [
+  trace_sheet(tab, sheet_of([
     "A,N,X,2027-03-01 08:00,09:00,07:00,08:00",
     "B,M,Y,2027-03-01 08:00,09:00,06:59,08:00",
     "C,P,Z,2027-03-01 23:30,00:40,2027-03-01 00:20,01:30",
-  ])
+  ]))
   expect tab.texts(css(".aircraft")) == ["M", "N", "P"]
   tab.click("2 things to check in your flights")
   expect tab.texts(css(".caveats li")) == [
@@ -60,11 +58,11 @@ test "a flight that left over an hour early is pointed out, and stays in the wee
 
 test "after a swap, the wait beyond the credited plane's lateness is new, and is pointed out" {
   tab = open_tab("/")
-  trace_rows(tab, [
+  trace_sheet(tab, sheet_of([
     "A,M,X,2027-03-01 07:35,08:35,08:25,09:25",
     "B,N,Y,2027-03-01 08:50,09:50,08:55,09:55",
     "C,N,X,2027-03-01 09:00,10:00,10:00,11:00",
-  ])
+  ]))
   tab.click("C, Mon 1 09:00")
   expect tab.texts(css(".trace dd")) == ["5", "0", "55", "0"]
   tab.click("1 thing to check in your flights")
@@ -96,7 +94,7 @@ test "if a saved sheet gives no flights for any reason, that shows, and the text
   expect tab.value(paste_field) == pasted
 }
 
-const with_take_offs: List<Str> = [
+const with_take_offs: List<Text> = [
   "2027-03-01,A,N,EDI,LHR,06:00,07:00,06:00,06:12,08:00",
   "2027-03-01,B,N,LHR,EDI,07:30,08:30,08:30,08:44,09:30",
 ]
@@ -108,7 +106,10 @@ test "a column of take-off times isn't the destination" {
     ("TO", "t.o.", "En route to LHR"),
   )
   tab = open_tab("/")
-  trace_rows(tab, with_take_offs, "date,flight,aircraft,from,{to},std,sta,atd,{take_off},ata")
+  trace_sheet(
+    tab,
+    sheet_of(with_take_offs, "date,flight,aircraft,from,{to},std,sta,atd,{take_off},ata"),
+  )
   tab.click("By airport")
   expect ranking(tab) == ["{row} | 0 | 60 | 60"]
   expect tab.count(css(".bar")) == 2 and tab.count(css(".caveats")) == 0
@@ -117,7 +118,7 @@ test "a column of take-off times isn't the destination" {
 // Traces a flight that's planned for 06:00 to 07:00, and returns what there is to check.
 fn doubts_if_flown(tab: BrowserTab, left: Str, landed: Str) -> List<Text> {
   row = "2027-03-01,A,N,06:00,07:00,{left},{landed}"
-  trace_rows(tab, [row], "date,flight,aircraft,std,sta,atd,ata")
+  trace_sheet(tab, sheet_of([row], "date,flight,aircraft,std,sta,atd,ata"))
   if tab.count(css(".caveats")) == 0 { return [] }
   if tab.attribute(css(".caveats"), "open") is none { tab.click(css(".caveats summary")) }
   tab.texts(css(".caveats li"))

@@ -1,7 +1,7 @@
 // Flights with several crews, as the whole page shows them.
 import csv
 import test_tabs { BrowserTab, css, open_tab }
-import ./steps { open_noted, paste_field, ranking }
+import ./steps { open_noted, ranking, trace_sheet }
 
 with test_tabs
 
@@ -52,9 +52,7 @@ test "crews that part ways delay a flight each, and their download opens again" 
     == ["crew|inherited via", "X/Y|", "X/Z|crew", "W/Y|crew"]
 
   again = open_tab("/", browser: "another")
-  again.click("Paste flights")
-  again.paste(paste_field, download)
-  again.click("Trace the delays")
+  trace_sheet(again, download)
   expect ranking(again) == ranked
   expect again.texts(css(".summary dd")) == ["0", "80", "70", "40"]
 }

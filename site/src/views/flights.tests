@@ -1,5 +1,5 @@
 import test_tabs { css, open_tab }
-import ./steps { brush_hours, headings, open_example, paste_field }
+import ./steps { brush_hours, drop_sheet, headings, open_example, paste_field, trace_sheet }
 
 with test_tabs
 
@@ -32,15 +32,11 @@ test "the download has every flight with its results, whatever is brushed" {
 test "the download of a note of two lines opens again, with the note on one" {
   cells = "{headings},note\nA,N,X,2027-03-01 08:00,09:00,08:10,09:10,".replace(",", "\t")
   tab = open_tab("/")
-  tab.click("Paste flights")
-  tab.paste(paste_field, "{cells}\"Held for passengers from\n101, 204, 315, 422, 530\"")
-  tab.click("Trace the delays")
+  trace_sheet(tab, "{cells}\"Held for passengers from\n101, 204, 315, 422, 530\"")
   tab.click("Table")
   tab.click("Download all as CSV")
 
-  tab.add_file("knock-on.csv", "text/csv", tab.downloads()[0].text().bytes)
-  tab.click("Paste flights")
-  tab.drop_files(css(".paste-zone"), ["knock-on.csv"])
+  drop_sheet(tab, tab.downloads()[0].text())
   expect tab.texts(css(".problems li")).is_empty()
   expect tab.value(paste_field).contains("absorbed")
   tab.click("Trace the delays")

@@ -1,5 +1,7 @@
 import test_tabs { BrowserTab, css, open_tab }
-import ./steps { brush_hours, open_fog, point_at_hour, set_turns, trace_rows }
+import ./steps {
+  brush_hours, open_four_flights, point_at_hour, punctual_fleet, set_turns, sheet_of, trace_sheet,
+}
 
 with test_tabs
 
@@ -16,7 +18,7 @@ fn delays(tab: BrowserTab) -> List<Text> {
 }
 
 fn choose_fog() -> BrowserTab {
-  tab = open_fog()
+  tab = open_four_flights()
   tab.click("By reason")
   tab.click("Trace Fog")
   tab
@@ -35,7 +37,7 @@ test "choosing a reason lights its flights, and lists its delays" {
 }
 
 test "no line leads to a delay from a flight that gave it none of the row's minutes" {
-  tab = open_fog()
+  tab = open_four_flights()
   tab.click("By airport")
   tab.click("Trace LHR")
   expect traced(tab) == "LHR 10 5 15 1 1 B C"
@@ -43,7 +45,7 @@ test "no line leads to a delay from a flight that gave it none of the row's minu
 }
 
 test "a row, and then one of its delays, can be traced from the keyboard" {
-  tab = open_fog()
+  tab = open_four_flights()
   tab.press_in("By reason", "enter")
   tab.press_in("Trace Fog", "enter")
   expect traced(tab) == "Fog 70 95 165 2 2 A B C" and tab.is_focused("Trace Fog")
@@ -80,9 +82,9 @@ test "a row is dropped by a new grouping, a flight, another week or being told t
 // Most of the fleet is on time on Monday, and the lanes of the two late flights are far apart.
 fn open_large_fleet() -> BrowserTab {
   tab = open_tab("/")
-  rows = List.filled_by(80, n => "A{n},A{n},,2027-03-01 10:00,11:00,10:00,11:00")
+  rows = punctual_fleet()
     + ["B1,A0,,2027-03-02 10:00,11:00,10:20,11:20", "Z1,Z,,2027-03-05 10:00,11:00,10:50,11:50"]
-  trace_rows(tab, rows.map(row => row[..]))
+  trace_sheet(tab, sheet_of(rows))
   tab
 }
 
@@ -119,7 +121,7 @@ test "a row follows the turn times" {
 }
 
 test "a row that the turn times take out of the ranking doesn't come back with them" {
-  tab = open_fog()
+  tab = open_four_flights()
   tab.click("By reason")
   tab.click("Trace No reason given")
   expect traced(tab) == "No reason given 5 0 5 1 0 C"
@@ -129,7 +131,7 @@ test "a row that the turn times take out of the ranking doesn't come back with t
 }
 
 test "a row follows started or felt, until it leaves the ranking" {
-  tab = open_fog()
+  tab = open_four_flights()
   brush_hours(tab, 9.2, 9.8)
   tab.click("Felt in this period")
   tab.click("By airport")

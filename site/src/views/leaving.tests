@@ -1,7 +1,7 @@
 import json
 import test_tabs { BrowserTab, open_blank_tab, open_tab }
 import ../source { Settings }
-import ./steps { paste_field }
+import ./steps { choose_week, paste_field, paste_sheet, trace_sheet }
 
 with test_tabs
 
@@ -13,20 +13,6 @@ const own_sheet = """
   """
 
 const other_sheet = "date,flight,aircraft,std,sta,atd,ata\n2027-03-01,C,M,06:00,08:00,06:05,08:05"
-
-fn leave_dialog_with(tab: BrowserTab, text: Str, button: Str) {
-  tab.click("Paste flights")
-  tab.type(paste_field, "")
-  if text != "" { tab.paste(paste_field, text) }
-  tab.click(button)
-}
-
-fn trace_sheet(tab: BrowserTab, text: Str) { leave_dialog_with(tab, text, "Trace the delays") }
-
-fn open_foggy_week(tab: BrowserTab) {
-  tab.click("Week")
-  tab.click("A foggy Tuesday (invented)")
-}
 
 fn asks_before_reload(tab: BrowserTab) -> Bool {
   tab.reload()
@@ -47,7 +33,7 @@ test "after Clear and Cancel, the browser still asks about a traced sheet that i
   trace_sheet(tab, own_sheet)
   if is_replaced { trace_sheet(open_tab("/"), other_sheet) }
   for button in ["Paste flights", "Clear", "Cancel"] { tab.click(button) }
-  if shows_invented { open_foggy_week(tab) }
+  if shows_invented { choose_week(tab, "A foggy Tuesday (invented)") }
   expect asks_before_reload(tab) == asks
 }
 
@@ -83,8 +69,9 @@ test "the browser asks just when a reload wouldn't bring back the traced sheet, 
   save_elsewhere(tab, other_sheet)
   tab.visit("/")
   trace_own_sheet(tab, fate)
-  leave_dialog_with(tab, draft, "Cancel")
-  if shows_invented { open_foggy_week(tab) }
+  paste_sheet(tab, draft)
+  tab.click("Cancel")
+  if shows_invented { choose_week(tab, "A foggy Tuesday (invented)") }
   asked = asks_before_reload(tab)
 
   tab.click("Paste flights")

@@ -1,5 +1,5 @@
 import test_tabs { BrowserTab, css, open_tab, role }
-import ./steps { brush_hours, open_example, open_fog, point_at_hour }
+import ./steps { brush_hours, choose_week, open_example, open_four_flights, point_at_hour }
 
 with test_tabs
 
@@ -61,8 +61,7 @@ test "a day's button takes the timeline there, and another week starts afresh" {
   tab.click("Fri 8")
   expect tab.count(css("[data-kin=stranger]")) == 0
   expect period_of(tab) == "Fri 8 Jan" and tab.texts(css(".corner")) == ["Fri 8"]
-  tab.click("Week")
-  tab.click("Storms in the south (invented)")
+  choose_week(tab, "Storms in the south (invented)")
   expect period_of(tab).starts_with("Mon 4 Jan to") and tab.texts(css(".corner")) == ["Thu 7"]
 }
 
@@ -100,7 +99,7 @@ fn drawn_parts(tab: BrowserTab) -> List<(F64, F64)> {
 }
 
 test "the chart shows how much of each hour's delay is the chosen row's" {
-  tab = open_fog()
+  tab = open_four_flights()
   tab.click("By reason")
   tab.click("Trace Fog")
   expect drawn_parts(tab) == [(6.0, 60.0), (7.0, 70.0), (9.0, 35.0)]

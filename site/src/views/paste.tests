@@ -1,5 +1,7 @@
 import test_tabs { BrowserTab, css, open_tab, role }
-import ./steps { headings, open_example, paste_field, trace_rows }
+import ./steps {
+  choose_week, drop_sheet, headings, open_example, paste_field, paste_sheet, sheet_of, trace_sheet,
+}
 
 with test_tabs
 
@@ -9,12 +11,10 @@ test "pasted flights outlast a reload, and a visit to an invented week" {
   tab = open_example()
   tab.reload()
   expect tab.texts(css(".aircraft")) == ["G-ONE", "G-TWO"]
-  tab.click("Week")
-  tab.click("Storms in the south (invented)")
+  choose_week(tab, "Storms in the south (invented)")
   tab.reload()
   expect tab.is_visible("Storms in the south") and tab.count(css(".aircraft")) == 12
-  tab.click("Week")
-  tab.click("Your flights")
+  choose_week(tab, "Your flights")
   expect tab.texts(css(".aircraft")) == ["G-ONE", "G-TWO"]
 }
 
@@ -36,8 +36,7 @@ test "the dialog says what it will leave out, and closing it keeps the draft and
 
 test "the dialog won't trace a sheet whose rows of headings differ, and quotes the later one" {
   tab = open_tab("/")
-  tab.click("Paste flights")
-  tab.paste(paste_field, "{headings}\n{one_flight}\nflight,aircraft,crew,std,atd,sta,ata")
+  paste_sheet(tab, "{headings}\n{one_flight}\nflight,aircraft,crew,std,atd,sta,ata")
   expect tab.is_visible("No flights yet.") and tab.is_disabled("Trace the delays")
   expect tab.texts(css(".problems li")) == [
     "Line 3. Its headings differ from the first row's. Give every export the same columns, in the same order. flight,aircraft,crew,std,atd,sta,ata",
@@ -74,7 +73,7 @@ test "the browser asks before a reload just when that would lose the field's tex
 
 test "the dialog counts the rows that it has no room to list, and the page lists them all" {
   tab = open_tab("/")
-  trace_rows(tab, [one_flight] + List.filled(53, "oops"[..]))
+  trace_sheet(tab, sheet_of([one_flight] + List.filled(53, "oops")))
   tab.click("53 things to check in your flights")
   expect tab.count(css(".caveats li")) == 53
   tab.click("Paste flights")
@@ -96,39 +95,33 @@ test "a file can be dropped in, unless it isn't text" {
 
 test "the dialog quotes a bad row from a file whose lines end as an old Mac's do" {
   tab = open_tab("/")
-  tab.add_file("week.csv", "text/csv", "{headings}\r{one_flight}\roops\r".bytes)
-  tab.click("Paste flights")
-  tab.drop_files(css(".paste-zone"), ["week.csv"])
+  drop_sheet(tab, "{headings}\r{one_flight}\roops\r")
   expect tab.texts(css(".problems li")) == ["Line 3. It has no planned departure. oops"]
 }
 
 test "flights open even if they can't be saved" {
   tab = open_tab("/")
   tab.set_storage_full(true)
-  trace_rows(tab, [one_flight])
+  trace_sheet(tab, sheet_of([one_flight]))
   expect tab.texts(css(".aircraft")) == ["N1"]
 }
 
 test "two tabs keep their own weeks, and one doesn't erase what the other pasted" {
   other = open_tab("/")
   tab = open_example()
-  other.click("Week")
-  other.click("An ordinary week (invented)")
+  choose_week(other, "An ordinary week (invented)")
   expect tab.count(css(".aircraft")) == 2
   other.reload()
-  other.click("Week")
-  other.click("Your flights")
+  choose_week(other, "Your flights")
   expect other.count(css(".aircraft")) == 2
 }
 
 test "going back to its own flights in an old tab doesn't erase newer ones" {
   older = open_example()
-  older.click("Week")
-  older.click("An ordinary week (invented)")
+  choose_week(older, "An ordinary week (invented)")
   newer = open_tab("/")
-  trace_rows(newer, [one_flight])
-  older.click("Week")
-  older.click("Your flights")
+  trace_sheet(newer, sheet_of([one_flight]))
+  choose_week(older, "Your flights")
   newer.reload()
   expect newer.texts(css(".aircraft")) == ["N1"]
 }
@@ -151,7 +144,7 @@ test "only tracing a sheet changes which one is saved" {
 
   older = open_example()
   newer = open_tab("/")
-  trace_rows(newer, [one_flight])
+  trace_sheet(newer, sheet_of([one_flight]))
   for act in Act.all + Act.all.reversed() {
     act_in(older, act)
     expect newer.stored(:local, "knock-on") is some(saved) and saved.contains(one_flight)

@@ -1,13 +1,9 @@
 import test_tabs { BrowserTab, css, open_tab }
-import ./steps { brush_hours, headings, ranking, set_turns, trace_rows }
+import ./steps {
+  brush_hours, choose_week, headings, open_wide_tab, ranking, set_turns, sheet_of, trace_sheet,
+}
 
 with test_tabs
-
-fn open_foggy_week() -> BrowserTab {
-  tab = open_tab("/")
-  tab.resize(1440, 1000)
-  tab
-}
 
 // Of a table's rows that are drawn, the position of the first that's wholly below its headings.
 fn first_in_sight(tab: BrowserTab, table: Str) -> Size {
@@ -19,7 +15,7 @@ fn first_in_sight(tab: BrowserTab, table: Str) -> Size {
 fn top_of_ranking(tab: BrowserTab) -> Text { ranking(tab)[first_in_sight(tab, ".ranking")] }
 
 test "a new period or week opens at its worst delay, and choosing a row moves nothing" {
-  tab = open_foggy_week()
+  tab = open_wide_tab()
   tab.click("Sat 9")
   tab.scroll_by(css(".ranking"), 0.0, 120.0)
   tab.click("Clear period")
@@ -34,8 +30,7 @@ test "a new period or week opens at its worst delay, and choosing a row moves no
   expect tab.texts(css(".ranking [aria-current]")) == [name]
   expect (top_of_ranking(tab), tab.bounding_box(css(".ranking table"))) == (top, place)
 
-  tab.click("Week")
-  tab.click("Storms in the south (invented)")
+  choose_week(tab, "Storms in the south (invented)")
   expect top_of_ranking(tab).starts_with("TN139, ")
   expect top_of_ranking(tab).ends_with(" | 101 | 328 | 429")
 }
@@ -49,7 +44,7 @@ fn trace_long_day(tab: BrowserTab, most_late: Int) {
     "F{n},N{plane},,2027-03-01 {hour}:00,{hour}:20,{hour}:{late},{hour}:55,A{n},{note}"
   })
 
-  trace_rows(tab, rows.map(row => row[..]), "{headings},from,note")
+  trace_sheet(tab, sheet_of(rows, "{headings},from,note"))
 }
 
 type Change = dragged | slid | whole_day | cleared | scope | turns | grouping | sheet | week
@@ -64,10 +59,7 @@ fn make(tab: BrowserTab, change: Change) {
     :turns => set_turns(tab, 40)
     :grouping => tab.click("By airport")
     :sheet => trace_long_day(tab, 25)
-    :week => {
-      tab.click("Week")
-      tab.click("An ordinary week (invented)")
-    }
+    :week => choose_week(tab, "An ordinary week (invented)")
   }
 }
 
@@ -95,7 +87,7 @@ test "whatever ranks a table afresh, it shows from its first row, and the page s
   set_time_limit(240s)
 
   ranked = each(Ranked.all)
-  tab = open_foggy_week()
+  tab = open_wide_tab()
   trace_long_day(tab, 30)
   for target in ranked.clicks.split(',') { tab.click(target) }
   for change in Change.all.filter(it => is_ranked_afresh(ranked, it)) {
@@ -112,7 +104,7 @@ test "tracing a row, or letting it go, leaves its table where it was" {
   set_time_limit(120s)
 
   ranked = each(Ranked.by_flight, Ranked.by_reason, Ranked.flights)
-  tab = open_foggy_week()
+  tab = open_wide_tab()
   trace_long_day(tab, 30)
   tab.click(ranked.clicks)
   tab.scroll_by(css(ranked.selector), 0.0, 300.0)
@@ -125,7 +117,7 @@ test "tracing a row, or letting it go, leaves its table where it was" {
 }
 
 test "the ranking keeps the order that was chosen for it when the period changes" {
-  tab = open_foggy_week()
+  tab = open_wide_tab()
   tab.click("Own")
   tab.scroll_by(css(".ranking"), 0.0, 600.0)
   tab.click("Tue 5")

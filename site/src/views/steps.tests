@@ -1,40 +1,66 @@
-import test_tabs { BrowserTab, css, open_tab }
+// The steps that the page tests share.
+import test_tabs { BrowserTab, css, open_tab, role }
 
 pub const paste_field = "Flights, as CSV or spreadsheet cells"
 pub const headings = "flight,aircraft,crew,std,sta,atd,ata"
 
-// The dialog's example is the morning that rules/examples.tests works out by hand, from 06:00 on.
-pub fn open_example() -> BrowserTab {
+// A first visit shows the foggy week.
+pub fn open_wide_tab() -> BrowserTab {
   tab = open_tab("/")
   tab.resize(1440, 1000)
+  tab
+}
+
+pub fn choose_week(tab: BrowserTab, title: Str) {
+  tab.click("Week")
+  tab.click(role(:option, title))
+}
+
+// Puts a sheet in the dialog, in place of whatever it held, and leaves the dialog open.
+pub fn paste_sheet(tab: BrowserTab, text: Str) {
+  tab.click("Paste flights")
+  tab.type(paste_field, "")
+  if text != "" { tab.paste(paste_field, text) }
+}
+
+// Does the same by dropping a file on the dialog.
+pub fn drop_sheet(tab: BrowserTab, text: Str) {
+  tab.add_file("week.csv", "text/csv", text.bytes)
+  tab.click("Paste flights")
+  tab.drop_files(css(".paste-zone"), ["week.csv"])
+}
+
+pub fn trace_sheet(tab: BrowserTab, text: Str) {
+  paste_sheet(tab, text)
+  tab.click("Trace the delays")
+}
+
+pub fn sheet_of(rows: [Text], columns: Str = headings) -> Text { "{columns}\n{rows.join("\n")}" }
+
+// Eighty planes, which are more than the lanes can show at once. Each flies on time on Monday.
+pub fn punctual_fleet() -> List<Text> {
+  List.filled_by(80, n => "A{n},A{n},,2027-03-01 10:00,11:00,10:00,11:00")
+}
+
+// The dialog's example is the morning that rules/examples.tests works out by hand, from 06:00 on.
+pub fn open_example() -> BrowserTab {
+  tab = open_wide_tab()
   tab.click("Paste flights")
   tab.click("Fill in an example")
   tab.click("Trace the delays")
   tab
 }
 
-pub fn trace_rows(tab: BrowserTab, rows: [Str], columns: Str = headings) {
-  tab.click("Paste flights")
-  tab.type(paste_field, "")
-  tab.paste(paste_field, "{columns}\n{rows.join("\n")}")
-  tab.click("Trace the delays")
-}
-
 // Opens flights that have routes and notes, on the first of March.
 pub fn open_noted(rows: [Str]) -> BrowserTab {
-  tab = open_tab("/")
-  tab.resize(1440, 1000)
+  tab = open_wide_tab()
   dated = rows.map(row => "2027-03-01,{row}")
-  trace_rows(
-    tab,
-    dated.map(row => row[..]),
-    "date,flight,aircraft,crew,from,to,std,sta,atd,ata,note",
-  )
+  trace_sheet(tab, sheet_of(dated, "date,flight,aircraft,crew,from,to,std,sta,atd,ata,note"))
   tab
 }
 
 // A's 60 minutes pass to B, which adds 10. C inherits 30 of A's and 5 of B's, and adds 5.
-pub fn open_fog() -> BrowserTab {
+pub fn open_four_flights() -> BrowserTab {
   open_noted([
     "A,N,X,EDI,LHR,06:00,07:00,07:00,08:00,Fog",
     "B,N,X,LHR,EDI,07:30,08:30,08:40,09:40,FOG",

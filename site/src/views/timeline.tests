@@ -1,5 +1,5 @@
 import test_tabs { BrowserTab, css, open_tab }
-import ./steps { open_example, trace_rows }
+import ./steps { open_example, punctual_fleet, sheet_of, trace_sheet }
 
 with test_tabs
 
@@ -124,9 +124,9 @@ test "a drag or an interrupted touch on a flight doesn't choose it, and a click 
 
 test "a large fleet opens at its worst delay, and can be cut down to the lit lanes" {
   tab = open_tab("/")
-  rows = List.filled_by(80, n => "A{n},A{n},,2027-03-01 10:00,11:00,10:00,11:00")
+  rows = punctual_fleet()
     + ["Z1,Z,X,2027-03-01 10:00,11:00,10:50,11:50", "Z2,A1,X,2027-03-01 11:40,12:40,12:15,13:15"]
-  trace_rows(tab, rows.map(row => row[..]))
+  trace_sheet(tab, sheet_of(rows))
   expect tab.bounding_box("Z1, Mon 1 10:00").overlaps(tab.bounding_box(css("#lanes")))
   tab.click("Lit lanes only")
   expect tab.texts(css(".aircraft")) == ["A1", "Z"]
@@ -140,8 +140,9 @@ test "whenever the lanes are laid out afresh, they scroll to the chosen one and 
 
   tab = open_tab("/")
   tab.resize(1440, 400)
-  rows = List.filled_by(80, n => "A{n},A{n},,2027-03-01 10:00,11:00,10:0{Int(n == 50)},11:00")
-  trace_rows(tab, rows.map(row => row[..]))
+  var rows = punctual_fleet()
+  rows[50] = "A50,A50,,2027-03-01 10:00,11:00,10:01,11:00"
+  trace_sheet(tab, sheet_of(rows))
   for clicks in [
     "Lit lanes only,Lit lanes only",
     "Table,Aircraft lanes",

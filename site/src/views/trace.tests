@@ -1,5 +1,5 @@
 import test_tabs { BrowserTab, css, open_tab }
-import ./steps { brush_hours, open_example, trace_rows }
+import ./steps { brush_hours, open_example, open_wide_tab, sheet_of, trace_sheet }
 
 with test_tabs
 
@@ -26,11 +26,11 @@ test "a flight whose plane and crew were both late credits the one that was read
 // With its full 30 minutes, the plane would be ready at 10:00, and be credited with all 50.
 test "a turn that was planned short decides who is credited" {
   tab = open_tab("/")
-  trace_rows(tab, [
+  trace_sheet(tab, sheet_of([
     "Z1,N1,X,2027-03-01 08:00,09:00,08:30,09:30",
     "Z2,N2,Y,2027-03-01 07:30,08:30,08:25,09:25",
     "Z3,N1,Y,2027-03-01 09:10,10:10,10:00,11:00",
-  ])
+  ]))
   tab.click("Z3, Mon 1 09:10")
   expect tab.texts(css(".verdict")) == ["Left 50 min late: 40 inherited from its crew and 10 new."]
   expect tab.texts(css(".trace dd")) == ["0", "40", "10", "15"]
@@ -53,12 +53,12 @@ test "inherited minutes are listed by where they started, which can be visited" 
 
 test "a late crew on a punctual plane passes on all the delay, with the larger origin first" {
   tab = open_tab("/")
-  trace_rows(tab, [
+  trace_sheet(tab, sheet_of([
     "Z1,N1,X,2027-03-01 08:00,09:00,08:10,09:10",
     "Z2,N1,X,2027-03-01 09:30,10:30,10:10,11:10",
     "Z3,N2,Y,2027-03-01 09:00,10:00,09:00,10:00",
     "Z4,N2,X,2027-03-01 10:55,11:55,11:35,12:35",
-  ])
+  ]))
   tab.click("Z4, Mon 1 10:55")
   expect tab.texts(css(".verdict")) == ["Left 40 min late, all inherited from its crew."]
   expect tab.texts(css(".inbounds li")) == [
@@ -79,9 +79,8 @@ test "the tree has each flight under the one that delayed it" {
 // One plane flies every hour with no slack, so each flight inherits from the one before.
 fn open_chain(length: Size) -> BrowserTab {
   rows = List.filled_by(length, n => "ZZ10{n},N1,,2027-03-01 {n}:00,{n}:30,{n}:20,{n}:50")
-  tab = open_tab("/")
-  tab.resize(1440, 1000)
-  trace_rows(tab, rows.map(row => row[..]))
+  tab = open_wide_tab()
+  trace_sheet(tab, sheet_of(rows))
   tab
 }
 
@@ -108,10 +107,10 @@ test "each flight of a day-long chain can be read in the tree, on any screen" {
 
 test "a flight that left on time can still start a delay" {
   tab = open_tab("/")
-  trace_rows(tab, [
+  trace_sheet(tab, sheet_of([
     "Z1,N1,,2027-03-01 10:00,11:00,10:00,11:40",
     "Z2,N1,,2027-03-01 11:40,12:40,12:10,13:10",
-  ])
+  ]))
   expect tab.texts(css(".verdict")) == [
     "Left on time. It lost 40 min en route. The delay that started here cost 1 later flight 30 min.",
   ]
