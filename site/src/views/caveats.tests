@@ -2,7 +2,7 @@ import json
 import test_tabs { BrowserTab, css, open_tab }
 import ../input/sheet { read_sheet }
 import ../source { Settings }
-import ./steps { headings, paste_field, ranking, sheet_of, trace_sheet }
+import ./steps { headings, paste_field, sheet_of, trace_sheet }
 
 with test_tabs
 
@@ -92,27 +92,6 @@ test "if a saved sheet gives no flights for any reason, that shows, and the text
   expect tab.screen().contains(read_sheet(pasted).problems[0].message)
   tab.click("Paste flights")
   expect tab.value(paste_field) == pasted
-}
-
-const with_take_offs: List<Text> = [
-  "2027-03-01,A,N,EDI,LHR,06:00,07:00,06:00,06:12,08:00",
-  "2027-03-01,B,N,LHR,EDI,07:30,08:30,08:30,08:44,09:30",
-]
-
-test "a column of take-off times isn't the destination" {
-  (to, take_off, row) = each(
-    ("arr", "T/O", "En route, no airport given"),
-    ("destination", "T/O", "En route to LHR"),
-    ("TO", "t.o.", "En route to LHR"),
-  )
-  tab = open_tab("/")
-  trace_sheet(
-    tab,
-    sheet_of(with_take_offs, "date,flight,aircraft,from,{to},std,sta,atd,{take_off},ata"),
-  )
-  tab.click("By airport")
-  expect ranking(tab) == ["{row} | 0 | 60 | 60"]
-  expect tab.count(css(".bar")) == 2 and tab.count(css(".caveats")) == 0
 }
 
 // Traces a flight that's planned for 06:00 to 07:00, and returns what there is to check.

@@ -1,7 +1,8 @@
+// When the browser asks before a tab is left.
 import json
 import test_tabs { BrowserTab, open_blank_tab, open_tab }
 import ../source { Settings }
-import ./steps { choose_week, paste_field, paste_sheet, trace_sheet }
+import ./steps { choose_week, headings, open_example, paste_field, paste_sheet, trace_sheet }
 
 with test_tabs
 
@@ -14,9 +15,39 @@ const own_sheet = """
 
 const other_sheet = "date,flight,aircraft,std,sta,atd,ata\n2027-03-01,C,M,06:00,08:00,06:05,08:05"
 
+const one_flight_sheet = "{headings}\nZ1,N1,,2027-03-01 10:00,11:00,10:20,11:20"
+
 fn asks_before_reload(tab: BrowserTab) -> Bool {
   tab.reload()
   tab.browser_messages().has("Leave site?")
+}
+
+test "a reload asks before it drops flights that were typed and not yet traced" {
+  tab = open_tab("/")
+  tab.click("Paste flights")
+  tab.type(paste_field, one_flight_sheet)
+  tab.reload()
+  expect tab.browser_messages() == ["Leave site?"]
+}
+
+test "the browser asks before a reload just when that would lose the field's text" {
+  set_time_limit(120s)
+
+  tab = open_example()
+  (text, button, is_storage_full) = each(
+    (one_flight_sheet, "Cancel", false),
+    (one_flight_sheet, "Trace the delays", false),
+    (one_flight_sheet, "Trace the delays", true),
+    ("", "Cancel", false),
+  )
+  tab.set_storage_full(is_storage_full)
+  tab.click("Paste flights")
+  tab.type(paste_field, text)
+  tab.click(button)
+  tab.reload()
+  tab.click("Paste flights")
+  is_lost = text != "" and tab.value(paste_field) != text
+  expect tab.browser_messages().has("Leave site?") == is_lost
 }
 
 test "after Clear and Cancel, the browser still asks about a traced sheet that isn't saved" {

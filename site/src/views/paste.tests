@@ -1,6 +1,7 @@
 import test_tabs { BrowserTab, css, open_tab, role }
 import ./steps {
-  choose_week, drop_sheet, headings, open_example, paste_field, paste_sheet, sheet_of, trace_sheet,
+  choose_week, drop_sheet, headings, open_example, paste_field, paste_sheet, ranking, sheet_of,
+  trace_sheet,
 }
 
 with test_tabs
@@ -43,32 +44,25 @@ test "the dialog won't trace a sheet whose rows of headings differ, and quotes t
   ]
 }
 
-test "a reload asks before it drops flights that were typed and not yet traced" {
-  tab = open_tab("/")
-  tab.click("Paste flights")
-  tab.type(paste_field, "{headings}\n{one_flight}")
-  tab.reload()
-  expect tab.browser_messages() == ["Leave site?"]
-}
+const with_take_offs: List<Text> = [
+  "2027-03-01,A,N,EDI,LHR,06:00,07:00,06:00,06:12,08:00",
+  "2027-03-01,B,N,LHR,EDI,07:30,08:30,08:30,08:44,09:30",
+]
 
-test "the browser asks before a reload just when that would lose the field's text" {
-  set_time_limit(120s)
-
-  tab = open_example()
-  (text, button, is_storage_full) = each(
-    ("{headings}\n{one_flight}", "Cancel", false),
-    ("{headings}\n{one_flight}", "Trace the delays", false),
-    ("{headings}\n{one_flight}", "Trace the delays", true),
-    ("", "Cancel", false),
+test "a column of take-off times isn't the destination" {
+  (to, take_off, row) = each(
+    ("arr", "T/O", "En route, no airport given"),
+    ("destination", "T/O", "En route to LHR"),
+    ("TO", "t.o.", "En route to LHR"),
   )
-  tab.set_storage_full(is_storage_full)
-  tab.click("Paste flights")
-  tab.type(paste_field, text)
-  tab.click(button)
-  tab.reload()
-  tab.click("Paste flights")
-  is_lost = text != "" and tab.value(paste_field) != text
-  expect tab.browser_messages().has("Leave site?") == is_lost
+  tab = open_tab("/")
+  trace_sheet(
+    tab,
+    sheet_of(with_take_offs, "date,flight,aircraft,from,{to},std,sta,atd,{take_off},ata"),
+  )
+  tab.click("By airport")
+  expect ranking(tab) == ["{row} | 0 | 60 | 60"]
+  expect tab.count(css(".bar")) == 2 and tab.count(css(".caveats")) == 0
 }
 
 test "the dialog counts the rows that it has no room to list, and the page lists them all" {
