@@ -1,5 +1,7 @@
 import test_tabs { css, open_blank_tab, open_tab }
-import ./views/steps { drop_sheet, headings, open_example, open_noted, sheet_of, trace_sheet }
+import ./views/steps {
+  choose_week, drop_sheet, headings, open_example, open_noted, open_wide_tab, sheet_of, trace_sheet,
+}
 
 with test_tabs
 
@@ -18,6 +20,16 @@ test "the page and its ranking fit a phone" {
   expect not tab.overflows_horizontally(css("html"))
   expect not tab.overflows_horizontally(css(".ranking"))
   expect tab.count(css(".tick")) <= 5
+}
+
+test "on a phone, a reason's own minutes go under its name, and a day's button has just its date" {
+  tab = open_example()
+  tab.resize(390, 800)
+  tab.click("By reason")
+  expect tab.texts(css(".ranking th")) == ["Reason", "Knock-on", "Total"]
+  expect tab.texts(css(".ranking .row-link, .ranking small, .ranking td:not(:first-child)"))[..4]
+    == ["Fog", "60 own · 1 delay · hit 3 flights", "115", "175"]
+  expect tab.texts(css(".days button")) == ["5"]
 }
 
 test "a traced reason or airport fits a phone, however long its name" {
@@ -39,6 +51,19 @@ test "a first visit in a short window opens at the top" {
   tab.resize(390, 400)
   tab.visit("/")
   expect tab.bounding_box(css(".masthead")).y == 0.0
+}
+
+test "another week keeps the grouping, started or felt and lit lanes only, but not the period" {
+  tab = open_wide_tab()
+  kept = ["By airport", "Felt in this period", "Lit lanes only"]
+  for button in kept { tab.click(button) }
+  tab.click("Tue 5")
+  choose_week(tab, "Storms in the south (invented)")
+  expect kept.all(button => tab.attribute(button, "aria-pressed") == "true")
+  expect tab.attribute("Tue 5", "aria-pressed") == "false" and not tab.is_visible("Clear period")
+  expect tab.is_visible("4,253 min of departure delay")
+  expect tab.texts(css("[data-kin=chosen] .code")) == ["TN139"]
+  expect tab.texts(css(".aircraft")) == ["G-TRNF"]
 }
 
 test "a week with no delays says so" {

@@ -27,6 +27,21 @@ test "rows that were left out and connections that look wrong stay on show" {
   expect tab.is_visible("Times are UTC")
 }
 
+test "of two rows for one flight the first is kept, but one under another aircraft counts too" {
+  tab = open_tab("/")
+  trace_sheet(tab, """
+    date,flight,aircraft,std,sta,atd,ata
+    2027-03-01,A,N,06:00,07:00,07:00,08:00
+    2027-03-01,A,N,06:00,07:00,06:10,07:10
+    2027-03-01,A,M,06:00,07:00,06:20,07:20
+    """)
+  expect tab.texts(css(".summary dd")) == ["0", "0", "80", "0"]
+  expect tab.texts(css(".aircraft")) == ["M", "N"]
+  tab.click("1 thing to check in your flights")
+  expect tab.texts(css(".caveats li"))
+    == ["Line 3 was left out. It repeats an earlier row's flight."]
+}
+
 test "a delay of 22 hours that has no date counts as none, and is pointed out" {
   tab = open_tab("/")
   trace_sheet(tab, sheet_of(["A,N,X,2027-03-01 08:00,09:00,06:00,07:00"]))
@@ -129,6 +144,15 @@ test "a flight that lost over 720 minutes en route is pointed out, and counts in
     expect tab.texts(css(".verdict"))
       == ["Left 5 min late, all of it new. It lost {lost} min en route."]
   }
+}
+
+test "a flight that lost a day at the gate and another en route is pointed out for both" {
+  tab = open_tab("/")
+  expect doubts_if_flown(tab, "2027-03-02 06:05", "2027-03-03 07:05") == [
+    "A, Mon 1 06:00: left 1,445 minutes late, so its actual departure may be on the wrong day.",
+    "A, Mon 1 06:00: lost 1,440 minutes en route, so its actual arrival may be on the wrong day.",
+  ]
+  expect tab.texts(css(".summary dd")) == ["0", "0", "1,445", "0"]
 }
 
 test "a flight that's pointed out for leaving early says how early" {

@@ -1,7 +1,7 @@
 // Flights with several crews, as the whole page shows them.
 import csv
-import test_tabs { BrowserTab, css, open_tab }
-import ./steps { open_noted, ranking, trace_sheet }
+import test_tabs { BrowserTab, css, open_tab, role }
+import ./steps { open_noted, open_wide_tab, ranking, trace_sheet }
 
 with test_tabs
 
@@ -119,4 +119,25 @@ test "the table cuts off none of a flight's crews" {
   tab = open_noted([flight_a.replace("X/Y", "P101/C207/Cabin 12/Müller/Relief4")])
   expect crews_in_table(tab) == ["A P101/C207/CABIN 12/MÜLLER/RELIEF4"]
   expect not tab.overflows_horizontally(css(".flight-table td:has(.crews)"))
+}
+
+test "the table's search finds a crew whoever it flew with, and its filter takes whole cells" {
+  tab = open_wide_tab()
+  trace_sheet(tab, """
+    date,flight,aircraft,crew,std,sta,atd,ata
+    2027-03-01,A,N,ANN,06:00,07:00,06:30,07:30
+    2027-03-01,B,M,ANN/BOB,09:00,10:00,09:20,10:20
+    2027-03-01,C,P,BOB,12:00,13:00,12:10,13:10
+    """)
+  tab.click("Table")
+  tab.type("Search", "ann")
+  expect tab.texts(css(".flight-table .row-link")) == ["A", "B"]
+
+  tab.type("Search", "")
+  tab.click("Filter by Crew")
+
+  // Each choice ends with its number of flights.
+  expect tab.texts(css("label:has([type=checkbox])")) == ["ANN 1", "ANN/BOB 1", "BOB 1"]
+  tab.click(role(:checkbox, "ANN"))
+  expect tab.texts(css(".flight-table .row-link")) == ["A"]
 }

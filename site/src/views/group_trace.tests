@@ -1,6 +1,7 @@
 import test_tabs { BrowserTab, css, open_tab }
 import ./steps {
-  brush_hours, open_four_flights, point_at_hour, punctual_fleet, set_turns, sheet_of, trace_sheet,
+  brush_hours, open_example, open_four_flights, point_at_hour, punctual_fleet, set_turns, sheet_of,
+  trace_sheet,
 }
 
 with test_tabs
@@ -34,6 +35,20 @@ test "choosing a reason lights its flights, and lists its delays" {
   expect tab.count(css(".link-plane")) == 2
   tab.click("Lit lanes only")
   expect tab.texts(css(".aircraft")) == ["N"]
+}
+
+test "a reason's delays show their routes, and an airport's show their notes" {
+  tab = open_example()
+  for (grouping, row, detail, minutes) in [
+    ("By reason", "Late bags", "LCY–AMS", 25),
+    ("By airport", "LCY", "Late bags", 16),
+    ("By airport", "En route to AMS", "Late bags", 9),
+  ] {
+    tab.click(grouping)
+    tab.click("Trace {row}")
+    expect delays(tab) == ["XY3, Tue 5 07:40: {minutes}"]
+    expect tab.texts(css(".delays .hint")) == [detail]
+  }
 }
 
 test "no line leads to a delay from a flight that gave it none of the row's minutes" {

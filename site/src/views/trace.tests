@@ -40,6 +40,29 @@ test "a turn that was planned short decides who is credited" {
   ]
 }
 
+test "times after midnight name their day, and the ranking's download says that they're UTC" {
+  tab = open_tab("/")
+  trace_sheet(tab, """
+    date,flight,aircraft,crew,std,sta,atd,ata
+    2027-03-01,A,N,X,21:30Z,22:30Z,22:45Z,23:45Z
+    2027-03-01,B,N,X,23:20Z,00:20Z,00:25Z,01:25Z
+    """)
+  tab.click("B, Mon 1 23:20")
+  expect tab.texts(css(".times")) == ["Mon 1 Mar · planned 23:20–00:20 · flown Tue 2 00:25–01:25"]
+  expect tab.texts(css(".trace dd")) == ["55", "0", "10", "20"]
+  expect tab.texts(css(".inbounds li")) == [
+    "N came off A, 75 min late, ready at Tue 2 00:15. Credited",
+    "X came off A, 75 min late, ready at Tue 2 00:10.",
+  ]
+
+  tab.click("Download the ranking as CSV")
+  expect tab.downloads()[0].name == "knock-on-by-flight.csv"
+  expect tab.downloads()[0].text().lines()[1..] == [
+    `"A, Mon 1 21:30",75,55,130,1,1,2027-03-01 00:00Z,2027-03-03 00:00Z,started`,
+    `"B, Mon 1 23:20",10,0,10,1,0,2027-03-01 00:00Z,2027-03-03 00:00Z,started`,
+  ]
+}
+
 test "inherited minutes are listed by where they started, which can be visited" {
   tab = open_example()
   tab.click("XY5, Tue 5 09:40")
