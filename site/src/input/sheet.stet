@@ -5,7 +5,7 @@ import unicode
 import ../rules/flight { Flight, Minute, Times }
 import ../rules/period { day }
 import ../rules/week { Turns, Week }
-import ./columns { Column, column_headed }
+import ./columns { Column, disagrees, has_other_headings, read_headings }
 import ./names { names_nothing, read_assignment, read_crews, read_name, standard_spelling }
 import ./stray_quotes { headings_hide_rows, hides_rows }
 import ./written_time { WrittenTime, read_time }
@@ -101,19 +101,6 @@ spec fn headings_agree(grid: Grid) -> Bool {
   every row in grid.rows { not disagrees(row.cells, grid.columns) }
 }
 
-// A row has all the needed headings, and gives some column another meaning than it's read with. A
-// column that a row doesn't reach means nothing there.
-spec fn disagrees(cells: [Text], columns: [Column?]) -> Bool {
-  is_headings = every column: Column {
-    not column.is_needed or any cell in cells { column_headed(cell) == column }
-  }
-
-  is_headings and any at: Size {
-    meant: Column? = if at < cells.size { column_headed(cells[at]) } else { none }
-    meant != if at < columns.size { columns[at] } else { none }
-  }
-}
-
 fn read_grid(text: Str) -> Grid {
   claim if succeeds { headings_agree(result) }
 
@@ -193,38 +180,6 @@ fn headings_differ(line: Size) -> Problem {
     line,
     message: "Its headings differ from the first row's. Give every export the same columns, in the same order.",
   }
-}
-
-// Whether a row begins another export, whose cells would be misread under these columns.
-fn has_other_headings(cells: [Text], columns: [Column?]) -> Bool {
-  claim result == disagrees(cells, columns)
-
-  meant = cells.map(cell => column_headed(cell))
-  if Column.all.any(it => it.is_needed and not meant.has(it)) { return false }
-  for at in 0..max(meant.size, columns.size) {
-    if (meant.get(at) else none) != (columns.get(at) else none) { return true }
-  }
-
-  false
-}
-
-fn read_headings(headings: [Text]) -> List<Column?> {
-  columns = headings.map(heading => column_headed(heading))
-  missing = Column.all.filter(it => it.is_needed and not columns.has(it)).map(it => it.label())
-  if not missing.is_empty() {
-    fail Unreadable { why: "The first row has no heading for: {missing.join(", ")}." }
-  }
-
-  clashes = Column.all.filter_map(it => clash_over(it, headings))
-  if not clashes.is_empty() { fail Unreadable { why: clashes.join(" ") } }
-
-  columns
-}
-
-fn clash_over(column: Column, headings: [Text]) -> Text? {
-  rivals = headings.filter(it => column_headed(it) == column).map(it => "“{unicode.trim(it)}”")
-  if rivals.size < 2 { return none }
-  "More than one heading means “{column.label()}”: {rivals.join(" and ")}."
 }
 
 fn cells_of(texts: [Text], columns: [Column?]) -> Cells {
