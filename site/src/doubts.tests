@@ -1,4 +1,4 @@
-import ./input/sheet { read_sheet }
+import ./input/reader { read_sheet }
 import ./rules/examples { Drawn, hop }
 import ./rules/period { day }
 import ./rules/split { Inbound }

@@ -1,9 +1,10 @@
 import unicode
 import ./input/invented { invent_week }
-import ./input/sheet { Sheet, read_sheet }
+import ./input/reader { read_sheet }
 import ./rules/examples { hop, morning }
 import ./rules/flight { Flight }
 import ./rules/week { Turns }
+import ./input/sheet { Sheet }
 
 test "a saved report reads back as the same flights, and holds no formula" (is_utc: Bool) {
   var flights = invent_week(:fog)

@@ -2,10 +2,11 @@
 import json { Json }
 import storage
 import ./input/invented { Story, invent_week }
-import ./input/sheet { Sheet, read_sheet }
+import ./input/reader { read_sheet }
 import ./rules/lanes { lanes_of }
 import ./rules/totals { whole_days }
 import ./rules/week { Turns, Week }
+import ./input/sheet { Sheet }
 
 // What was pasted is kept while an invented week is open, so that it's there to come back to.
 pub data Settings { story: Story = :fog, pasted: Text = "", shows_pasted: Bool = false }

@@ -2,7 +2,8 @@ import unicode
 import ../rules/flight { Flight, Times }
 import ../rules/week { Turns, Week }
 import ./samples { good_row, headings, problems_in }
-import ./sheet { Problem, Sheet, read_sheet }
+import ./reader { read_sheet }
+import ./sheet { Problem, Sheet }
 
 // What a heading may have around and between its letters, and whether a reader sees it part them.
 table Filler     | parts: Bool | written: Str {

@@ -1,5 +1,5 @@
 // What the tests of the sheet reader share.
-import ./sheet { read_sheet }
+import ./reader { read_sheet }
 
 pub const headings =
   "flight,aircraft,crew,planned departure,planned arrival,actual departure,actual arrival"

@@ -1,322 +1,11 @@
-// Reads flights from CSV, or from cells that were copied out of a spreadsheet.
-import csv
-import time
-import unicode
-import ../rules/flight { Flight, Minute, Times }
-import ../rules/period { day }
-import ../rules/week { Turns, Week }
-import ./columns { Column, disagrees, has_other_headings, read_headings }
-import ./names { names_nothing, read_assignment, read_crews, read_name, standard_spelling }
-import ./stray_quotes { headings_hide_rows, hides_rows }
-import ./written_time { WrittenTime, read_time }
+// What comes of reading a sheet.
+import ../rules/flight { Flight }
 
-// A time this far from the rest is surely a slip, and would stretch the timeline out of all use.
-const farthest_days = 31
-
+// Why a row was left out, or the whole sheet was refused.
 pub data Problem { line: Size, message: Text }
 
 pub data Sheet { flights: List<Flight> = [], problems: List<Problem> = [], is_utc: Bool = false }
 
-// The headings, and the rows under them that aren't blank.
-data Grid { columns: List<Column?> = [], rows: List<WrittenRow> = [] }
-data WrittenRow { line: Size, cells: List<Text> }
-
-data Row { line: Size, flight: Flight, has_offsets: Bool }
-type Cells = Map<Column, Text>
-type Unreadable { why: Text }
-
-pub fn read_sheet(text: Str) -> Sheet {
-  claim if read_grid(text) returns grid {
-    accounts_for(grid, result) and headings_agree(grid)
-  } else {
-    result.flights.is_empty() and result.problems.size == 1
-  }
-
-  claim has_no_repeats(result.flights)
-  claim every flight in result.flights { has_no_marks(flight) }
-
-  grid = read_grid(text) catch failure {
-    problem = match failure {
-      csv.ParseError(it) => Problem {
-        line: it.line,
-        message: "This isn't valid CSV: {it.kind.message()}.",
-      }
-      Problem(it) => it
-    }
-
-    return Sheet { problems: [problem] }
-  }
-
-  read_rows(grid)
-}
-
-// Each row becomes either a flight or a problem, and nothing else does.
-spec fn accounts_for(grid: Grid, sheet: Sheet) -> Bool {
-  none_is_lost = every written in grid.rows {
-    is_listed(written.line, sheet.problems)
-      or (read_row(written, grid.columns) returns row and sheet.flights.has(row.flight))
-  }
-
-  none_is_invented = every flight in sheet.flights {
-    any written in grid.rows {
-      read_row(written, grid.columns) returns row and row.flight == flight
-    }
-  }
-
-  none_is_listed_twice = every line: Size {
-    sheet.problems.count(it => it.line == line) <= grid.rows.count(it => it.line == line)
-  }
-
-  sheet.flights.size + sheet.problems.size == grid.rows.size
-    and none_is_lost
-    and none_is_invented
-    and none_is_listed_twice
-}
-
-spec fn has_no_repeats(flights: [Flight]) -> Bool {
-  flights.all_distinct(it => (it.number, it.aircraft, it.planned.departure))
-}
-
-spec fn has_no_marks(flight: Flight) -> Bool {
-  not names_nothing(flight.aircraft) and every name in flight.crews { not names_nothing(name) }
-}
-
-// Whatever is pasted, a mark for no aircraft or no crew never connects two flights.
-pub proof fn no_mark_connects_flights(text: Str, turns: Turns) {
-  claim if read_sheet(text) returns sheet and Week(sheet.flights, turns) returns week {
-    every leg in week.legs {
-      (leg.plane is none or not names_nothing(leg.flight.aircraft))
-        and every nth, crew in leg.crews {
-          crew is none or not names_nothing(leg.flight.crews[nth])
-        }
-    }
-  }
-}
-
-spec fn is_listed(line: Int, problems: [Problem]) -> Bool {
+pub spec fn is_listed(line: Int, problems: [Problem]) -> Bool {
   any problem in problems { problem.line == line }
-}
-
-spec fn headings_agree(grid: Grid) -> Bool {
-  every row in grid.rows { not disagrees(row.cells, grid.columns) }
-}
-
-fn read_grid(text: Str) -> Grid {
-  claim if succeeds { headings_agree(result) }
-
-  separator = csv.guess_separator(text)
-  repaired =
-    csv.repair(text, separator, csv.Leniency { quotes: :allow_bare, trim_around_quotes: true })
-  var reader = csv.reader(repaired, separator)
-  if not next_filled_row(edit reader) { return Grid {} }
-  if headings_hide_rows(reader.row, separator) { fail quote_runs_on(reader.line) }
-
-  columns = read_headings(reader.row) catch failure {
-    fail Problem { line: reader.line, message: failure.why }
-  }
-
-  var rows = List<WrittenRow>()
-  while next_filled_row(edit reader) {
-    invariant every row in rows { not disagrees(row.cells, columns) }
-
-    if has_other_headings(reader.row, columns) { fail headings_differ(reader.line) }
-    if hides_rows(reader.row, columns.size, separator) { fail quote_runs_on(reader.line) }
-    rows.push(WrittenRow { line: reader.line, cells: reader.row })
-  }
-
-  Grid { columns, rows }
-}
-
-fn read_rows(grid: Grid) -> Sheet {
-  claim accounts_for(grid, result)
-
-  var rows = List<Row>(), problems = List<Problem>()
-  for at, written in grid.rows {
-    invariant rows.size + problems.size == at
-    invariant every done in grid.rows[..at] {
-      is_listed(done.line, problems)
-        or (read_row(done, grid.columns) returns row and row.line == done.line and rows.has(row))
-    }
-
-    invariant every kept in rows {
-      any done in grid.rows {
-        read_row(done, grid.columns) returns row and row.flight == kept.flight
-      }
-    }
-
-    invariant every line: Size {
-      problems.count(it => it.line == line) + rows.count(it => it.line == line)
-        == grid.rows[..at].count(it => it.line == line)
-    }
-
-    row = read_row(written, grid.columns) catch failure {
-      problems.push(Problem { line: written.line, message: failure.why })
-      continue
-    }
-
-    rows.push(row)
-  }
-
-  keep_those_that_fit(rows, problems)
-}
-
-fn next_filled_row(edit reader: csv.Reader) -> Bool {
-  while reader.next() {
-    if reader.row.any(cell => not cell.is_blank()) { return true }
-  }
-
-  false
-}
-
-fn quote_runs_on(line: Size) -> Problem {
-  Problem {
-    line,
-    message: "A quote here runs on into other rows, and would hide them. If it's a note of several lines, put the note on one line.",
-  }
-}
-
-fn headings_differ(line: Size) -> Problem {
-  Problem {
-    line,
-    message: "Its headings differ from the first row's. Give every export the same columns, in the same order.",
-  }
-}
-
-fn cells_of(texts: [Text], columns: [Column?]) -> Cells {
-  var cells = Cells()
-  for at, text in texts {
-    if text.is_blank() { continue }
-    if at >= columns.size {
-      fail Unreadable { why: "It has more cells than there are headings." }
-    }
-
-    if columns[at] is some(column) { cells[column] = csv.unescape_formula(unicode.trim(text)) }
-  }
-
-  cells
-}
-
-fn read_row(written: WrittenRow, columns: [Column?]) -> Row {
-  claim if succeeds { result.line == written.line and has_no_marks(result.flight) }
-
-  cells = cells_of(written.cells, columns)
-  (due_out, due_in) = (time_in(cells, :planned_departure), time_in(cells, :planned_arrival))
-  if not cells.has(:actual_departure) and not cells.has(:actual_arrival) {
-    fail Unreadable { why: "It has no actual times, so it's taken as canceled." }
-  }
-
-  (left, arrived) = (time_in(cells, :actual_departure), time_in(cells, :actual_arrival))
-  if [due_in, left, arrived].any(it => it.has_offset != due_out.has_offset) {
-    fail Unreadable { why: "Only some of its times have an offset from UTC." }
-  }
-
-  date = due_out.date
-    else time.Date.parse(cells.get(:date) else "")
-    else fail Unreadable { why: "Its planned departure needs a date, such as 2027-01-05." }
-
-  // The timeline names the days on either side, which the calendar's first and last years may lack.
-  if date.year is 0 | 9999 { fail Unreadable { why: "Its year is out of range." } }
-
-  planned = times("planned", due_out.on(date), due_in)
-  flight = Flight {
-    number: standard_spelling(needed(cells, :flight)),
-    aircraft: assignment_in(cells, :aircraft) else fail lacks(:aircraft),
-    crews: read_crews(cells.get(:crew) else ""),
-    from: name_in(cells, :from) else "",
-    to: name_in(cells, :to) else "",
-    planned,
-    actual: times("actual", left.following(planned.departure), arrived),
-    note: cells.get(:note) else "",
-  }
-
-  Row { line: written.line, flight, has_offsets: due_out.has_offset }
-}
-
-fn needed(cells: Cells, column: Column) -> Text { cells.get(column) else fail lacks(column) }
-
-fn lacks(column: Column) -> Unreadable { Unreadable { why: "It has no {column.label()}." } }
-
-fn name_in(cells: Cells, column: Column) -> Text? { read_name(try cells.get(column)) }
-
-fn assignment_in(cells: Cells, column: Column) -> Text? { read_assignment(try cells.get(column)) }
-
-fn time_in(cells: Cells, column: Column) -> WrittenTime {
-  text = needed(cells, column)
-  read_time(text) else fail Unreadable {
-    why: "Its {column.label()}, “{text}”, isn't a time such as 2027-01-05 06:30 or 06:30.",
-  }
-}
-
-fn times(kind: Str, departure: Minute, written_arrival: WrittenTime) -> Times {
-  arrival = written_arrival.following(departure)
-  if arrival <= departure {
-    fail Unreadable { why: "Its {kind} arrival isn't after its departure." }
-  }
-
-  Times { departure, arrival }
-}
-
-// Some rows read well by themselves, and only look wrong beside the others.
-fn keep_those_that_fit(rows: [Row], take problems: List<Problem>) -> Sheet {
-  claim result.flights.size + result.problems.size == rows.size + old problems.size
-  claim every row in rows {
-    is_listed(row.line, result.problems) or result.flights.has(row.flight)
-  }
-
-  claim every flight in result.flights {
-    any row in rows { row.flight == flight }
-  }
-
-  claim every problem in old problems { is_listed(problem.line, result.problems) }
-  claim every line: Size {
-    result.problems.count(it => it.line == line)
-      <= (old problems).count(it => it.line == line) + rows.count(it => it.line == line)
-  }
-
-  claim has_no_repeats(result.flights)
-
-  in_order = rows.sorted_by(row => row.flight.planned.departure)
-  middle = in_order.get(rows.size / 2)?.flight.planned.departure else 0
-  is_utc = rows.count(row => row.has_offsets) * 2 > rows.size
-
-  var flights = List<Flight>(), seen = Set<(Text, Text, Minute)>()
-  for at, row in rows {
-    invariant every done in rows[..at] {
-      is_listed(done.line, problems) or flights.has(done.flight)
-    }
-
-    invariant every kept in flights {
-      seen.has((kept.number, kept.aircraft, kept.planned.departure))
-    }
-
-    invariant every line: Size {
-      problems.count(it => it.line == line)
-        <= (old problems).count(it => it.line == line) + rows[..at].count(it => it.line == line)
-    }
-
-    flight = row.flight
-    identity = (flight.number, flight.aircraft, flight.planned.departure)
-    message = if row.has_offsets != is_utc {
-      "Either all the rows need offsets from UTC, or none."
-    } else if is_far_from(middle, flight) {
-      "It has a time that's over {farthest_days} days from the middle of the other flights."
-    } else if seen.has(identity) {
-      "It repeats an earlier row's flight."
-    } else {
-      seen.add(identity)
-      flights.push(flight)
-      continue
-    }
-
-    problems.push(Problem { line: row.line, message })
-  }
-
-  Sheet { flights, problems: problems.sorted_by(it => it.line), is_utc }
-}
-
-fn is_far_from(middle: Minute, flight: Flight) -> Bool {
-  reach = farthest_days * day
-  [flight.planned, flight.actual].any(
-    it => it.departure < middle - reach or it.arrival > middle + reach
-  )
 }

@@ -1,5 +1,5 @@
 import ../input/invented { invent_week }
-import ../input/sheet { read_sheet }
+import ../input/reader { read_sheet }
 import ../words
 import ./examples { Drawn, morning }
 import ./totals { whole_days }

@@ -1,6 +1,6 @@
 import json
 import test_tabs { BrowserTab, css, open_tab }
-import ../input/sheet { read_sheet }
+import ../input/reader { read_sheet }
 import ../source { Settings }
 import ./steps { headings, paste_field, sheet_of, trace_sheet }
 

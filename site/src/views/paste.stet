@@ -3,7 +3,8 @@ import csv
 import icons { Icon }
 import uploads
 import widgets/dialog
-import ../input/sheet { Problem, Sheet, read_sheet }
+import ../input/reader { read_sheet }
+import ../input/sheet { Problem, Sheet }
 
 const example = """
   flight,aircraft,crew,from,to,date,planned departure,planned arrival,actual departure,actual arrival,note
