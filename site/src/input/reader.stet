@@ -1,22 +1,15 @@
 // Reads flights from CSV, or from cells that were copied out of a spreadsheet.
 import csv
-import time
-import unicode
-import ../rules/flight { Flight, Minute, Times }
+import ../rules/flight { Flight, Minute }
 import ../rules/period { day }
 import ../rules/week { Turns, Week }
-import ./columns { Column }
-import ./grid { Grid, WrittenRow, headings_agree, read_grid }
-import ./names { names_nothing, read_assignment, read_crews, read_name, standard_spelling }
+import ./grid { Grid, headings_agree, read_grid }
+import ./names { names_nothing }
+import ./row { Row, has_no_marks, read_row }
 import ./sheet { Problem, Sheet, is_listed }
-import ./written_time { WrittenTime, read_time }
 
 // A time this far from the rest is surely a slip, and would stretch the timeline out of all use.
 const farthest_days = 31
-
-data Row { line: Size, flight: Flight, has_offsets: Bool }
-type Cells = Map<Column, Text>
-type Unreadable { why: Text }
 
 pub fn read_sheet(text: Str) -> Sheet {
   claim if read_grid(text) returns grid {
@@ -70,10 +63,6 @@ spec fn has_no_repeats(flights: [Flight]) -> Bool {
   flights.all_distinct(it => (it.number, it.aircraft, it.planned.departure))
 }
 
-spec fn has_no_marks(flight: Flight) -> Bool {
-  not names_nothing(flight.aircraft) and every name in flight.crews { not names_nothing(name) }
-}
-
 // Whatever is pasted, a mark for no aircraft or no crew never connects two flights.
 pub proof fn no_mark_connects_flights(text: Str, turns: Turns) {
   claim if read_sheet(text) returns sheet and Week(sheet.flights, turns) returns week {
@@ -117,80 +106,6 @@ fn read_rows(grid: Grid) -> Sheet {
   }
 
   keep_those_that_fit(rows, problems)
-}
-
-fn cells_of(texts: [Text], columns: [Column?]) -> Cells {
-  var cells = Cells()
-  for at, text in texts {
-    if text.is_blank() { continue }
-    if at >= columns.size {
-      fail Unreadable { why: "It has more cells than there are headings." }
-    }
-
-    if columns[at] is some(column) { cells[column] = csv.unescape_formula(unicode.trim(text)) }
-  }
-
-  cells
-}
-
-fn read_row(written: WrittenRow, columns: [Column?]) -> Row {
-  claim if succeeds { result.line == written.line and has_no_marks(result.flight) }
-
-  cells = cells_of(written.cells, columns)
-  (due_out, due_in) = (time_in(cells, :planned_departure), time_in(cells, :planned_arrival))
-  if not cells.has(:actual_departure) and not cells.has(:actual_arrival) {
-    fail Unreadable { why: "It has no actual times, so it's taken as canceled." }
-  }
-
-  (left, arrived) = (time_in(cells, :actual_departure), time_in(cells, :actual_arrival))
-  if [due_in, left, arrived].any(it => it.has_offset != due_out.has_offset) {
-    fail Unreadable { why: "Only some of its times have an offset from UTC." }
-  }
-
-  date = due_out.date
-    else time.Date.parse(cells.get(:date) else "")
-    else fail Unreadable { why: "Its planned departure needs a date, such as 2027-01-05." }
-
-  // The timeline names the days on either side, which the calendar's first and last years may lack.
-  if date.year is 0 | 9999 { fail Unreadable { why: "Its year is out of range." } }
-
-  planned = times("planned", due_out.on(date), due_in)
-  flight = Flight {
-    number: standard_spelling(needed(cells, :flight)),
-    aircraft: assignment_in(cells, :aircraft) else fail lacks(:aircraft),
-    crews: read_crews(cells.get(:crew) else ""),
-    from: name_in(cells, :from) else "",
-    to: name_in(cells, :to) else "",
-    planned,
-    actual: times("actual", left.following(planned.departure), arrived),
-    note: cells.get(:note) else "",
-  }
-
-  Row { line: written.line, flight, has_offsets: due_out.has_offset }
-}
-
-fn needed(cells: Cells, column: Column) -> Text { cells.get(column) else fail lacks(column) }
-
-fn lacks(column: Column) -> Unreadable { Unreadable { why: "It has no {column.label()}." } }
-
-fn name_in(cells: Cells, column: Column) -> Text? { read_name(try cells.get(column)) }
-
-fn assignment_in(cells: Cells, column: Column) -> Text? { read_assignment(try cells.get(column)) }
-
-fn time_in(cells: Cells, column: Column) -> WrittenTime {
-  text = needed(cells, column)
-  read_time(text) else fail Unreadable {
-    why: "Its {column.label()}, “{text}”, isn't a time such as 2027-01-05 06:30 or 06:30.",
-  }
-}
-
-fn times(kind: Str, departure: Minute, written_arrival: WrittenTime) -> Times {
-  arrival = written_arrival.following(departure)
-  if arrival <= departure {
-    fail Unreadable { why: "Its {kind} arrival isn't after its departure." }
-  }
-
-  Times { departure, arrival }
 }
 
 // Some rows read well by themselves, and only look wrong beside the others.

@@ -1,11 +1,6 @@
 import ../rules/week { Leg, Turns, Week }
 import ./samples { good_row, headings, problems_in }
 
-test "local times with offsets are moved to UTC" {
-  sheet = read_sheet("{headings}\nF1,A,X,1970-01-01T10:00+01:00,09:55Z,10:20+01:00,10:15Z")
-  expect sheet.is_utc and sheet.flights[0].actual == Times { departure: 560, arrival: 615 }
-}
-
 test "a bad row is left out with a reason, and the others are kept" {
   (row, why) = each(
     ("F2,,X,1970-01-01 08:00,09:00,08:00,09:00", "It has no aircraft."),
@@ -40,13 +35,6 @@ test "a bad row is left out with a reason, and the others are kept" {
 test "no text makes the reader panic" (text: Text) {
   _ = read_sheet(text)
   _ = read_sheet("{headings}\n{good_row}{text}")
-}
-
-test "a flight that would run off the end of the calendar is refused" {
-  expect problems_in("{headings}\nF1,A,X,9999-12-31 23:00,00:30,23:00,00:30")
-    == ["2: Its year is out of range."]
-  expect problems_in("{headings}\nF1,A,X,0000-01-01 00:00,01:00,23:55,01:00")
-    == ["2: Its year is out of range."]
 }
 
 test "a row is a repeat only if its number, aircraft and planned departure all are" {
@@ -155,12 +143,6 @@ test "a name is the same however it's spelled, in each column that has one" (
   for read in [flight.number, flight.aircraft, flight.crews.join(","), flight.from, flight.to] {
     expect read == "ZOË 7"
   }
-}
-
-test "no kind of space around a cell changes it" {
-  space = each(" ", "\u{a0}", "\u{202f}", "\u{3000}")
-  text = "{headings},note\n{good_row},Fog"
-  expect read_sheet(text.replace(",", "{space},{space}")) == read_sheet(text)
 }
 
 test "a dash isn't a crew" {
