@@ -4,23 +4,20 @@ import ./rules/flight { Flight }
 import ./rules/split { Resource }
 import ./rules/week { Week }
 import ./words
-
-// A flight that seems to have lost more minutes than this, at the gate or en route, may have a time
-// on the wrong day.
-const most_believably_lost = 720
+import ./wrong_days { Oddity, oddities_of }
 
 pub fn doubts_about(week: Week) -> List<Text> {
   var doubts = List<Text>(), last_of = Map<(Resource, Text), Size>()
   for at, leg in week.legs {
     flight = leg.flight
-    for (what, time) in odd_times(flight) {
-      doubts.push("{words.name(flight)}: {what}, so its actual {time} may be on the wrong day.")
+    for oddity in oddities_of(flight) {
+      doubts.push("{words.name(flight)}: {doubt_about_day(oddity)}")
     }
 
     crews = flight.crews.map(name => (Resource.crew, name))
     for (resource, name) in [(Resource.plane, flight.aircraft)] + crews {
       if last_of.get((resource, name)) is some(last)
-          and doubt(week.legs[last].flight, flight) is some(why) {
+          and doubt_about_connection(week.legs[last].flight, flight) is some(why) {
         doubts.push("{words.name(flight)}: {resource.name} {name} {why}")
       }
 
@@ -31,25 +28,19 @@ pub fn doubts_about(week: Week) -> List<Text> {
   doubts
 }
 
-// What's hard to believe of a flight, and which of its actual times says so.
-fn odd_times(flight: Flight) -> List<(Text, Text)> {
-  var odd = List<(Text, Text)>()
-  if flight.is_oddly_early() {
-    odd.push(("left {flight.minutes_early().with_commas()} minutes early", "departure"))
+fn doubt_about_day(oddity: Oddity) -> Text {
+  match oddity {
+    :left_early(count) =>
+      "left {count.with_commas()} minutes early, so its actual departure may be on the wrong day."
+    :left_late(count) =>
+      "left {count.with_commas()} minutes late, so its actual departure may be on the wrong day."
+    :lost_en_route(count) =>
+      "lost {count.with_commas()} minutes en route, so its actual arrival may be on the wrong day."
   }
-
-  if flight.delay() > most_believably_lost {
-    odd.push(("left {flight.delay().with_commas()} minutes late", "departure"))
-  }
-
-  if flight.lost_en_route() > most_believably_lost {
-    odd.push(("lost {flight.lost_en_route().with_commas()} minutes en route", "arrival"))
-  }
-
-  odd
 }
 
-fn doubt(previous: Flight, next: Flight) -> Text? {
+// What looks wrong, if anything, in a plane or a crew going from one of these flights to the next.
+fn doubt_about_connection(previous: Flight, next: Flight) -> Text? {
   if previous.actual.arrival > next.actual.departure {
     "was still on {previous.number}, so it passes on no delay."
   } else if not previous.precedes(next) {

@@ -3,6 +3,7 @@ import time
 import ./rules/flight { Flight, Minute }
 import ./rules/period { Period, day, hour }
 import ./rules/week { Leg }
+import ./wrong_days { is_oddly_early }
 
 const weekdays: List<Text> = ["Mon", "Tue", "Wed", "Thu", "Fri", "Sat", "Sun"]
 
@@ -49,7 +50,7 @@ pub fn due(flight: Flight) -> Text {
 }
 
 pub fn verdict(leg: Leg) -> Text {
-  if leg.flight.is_oddly_early() { return "Left {minutes(leg.flight.minutes_early())} early." }
+  if is_oddly_early(leg.flight) { return "Left {minutes(leg.flight.minutes_early())} early." }
 
   delay = leg.flight.delay()
   if delay == 0 { return "Left on time." }

@@ -3,9 +3,6 @@
 // Minutes since the start of 1970. Every flight of a week is on the same clock.
 pub type Minute = Int
 
-// A flight that seems to have left more minutes early than this may really have left a day later.
-const most_believably_early = 60
-
 pub data Times { departure: Minute, arrival: Minute } where departure < arrival
 
 // The crews, the airports and the note are empty if they aren't known.
@@ -24,8 +21,6 @@ pub data Flight {
 pub fn Flight.delay(self) -> Int { max(0, @actual.departure - @planned.departure) }
 
 pub fn Flight.minutes_early(self) -> Int { max(0, @planned.departure - @actual.departure) }
-
-pub fn Flight.is_oddly_early(self) -> Bool { @minutes_early() > most_believably_early }
 
 pub fn Flight.arrival_delay(self) -> Int { max(0, @actual.arrival - @planned.arrival) }
 
