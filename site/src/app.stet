@@ -12,7 +12,7 @@ import ./views/trace { Trace }
 const config = site.Config { base: "./" }
 
 view Page() {
-  <div class="app" on.keydown.escape={if not event.in_text_field { focus.choose(none) }}>
+  <div class="app" on.keydown.escape={if not event.in_text_field { focus.stop_tracing() }}>
     <Masthead/>
     <Caveats/>
     <main>

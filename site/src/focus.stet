@@ -1,5 +1,6 @@
 // What the analyst is looking at.
 import ./input/invented { Story }
+import ./rules/axis { Axis }
 import ./rules/culprits { Blame, Culprit, blame_airports, blame_reasons }
 import ./rules/family { Kin, kin_of }
 import ./rules/footprint { Delay, delays_in, kin_in }
@@ -20,6 +21,7 @@ pub table Grouping | title: Str {
 
 pub var axis = opening_frame(source.week)
 
+// It's none while the period is the whole week.
 pub var brushed: Period? = none
 pub live period = @brushed else source.days
 
@@ -41,11 +43,11 @@ pub live groups: List<Group> = if @blames is some(blames) {
 
 type Choice = flight(Size) | group(Culprit)
 
-// What's being traced. A week opens with its worst delay lit up.
-var choice = worst_origin(source.week).map(at => Choice.flight(at))
+// What's being traced.
+var choice = opening_choice()
 
 // The position of the flight that's being traced.
-pub live chosen: Size? = if @choice is some(:flight(at)) { at } else { none }
+pub live chosen_flight: Size? = if @choice is some(:flight(at)) { at } else { none }
 
 pub live chosen_group: Group? = if @choice is some(:group(culprit)) {
   @groups.first_where(it => it.culprit == culprit)
@@ -59,11 +61,11 @@ pub live delays: List<Delay> = if @chosen_group is some(group) {
   []
 }
 
-// The leg to keep in view: the chosen one, or the chosen group's largest delay.
-pub live anchor: Size? = if @chosen is some(at) { at } else { @delays.first()?.origin }
+// The leg to keep in view: the chosen flight's, or the chosen group's largest delay.
+pub live anchor: Size? = if @chosen_flight is some(at) { at } else { @delays.first()?.origin }
 
 // How each leg is related to what's chosen. It's empty while nothing is.
-pub live kin: List<Kin> = if @chosen is some(at) and at < source.week.legs.size {
+pub live kin: List<Kin> = if @chosen_flight is some(at) and at < source.week.legs.size {
   kin_of(source.week, at)
 } else if @chosen_group is some(group) {
   kin_in(source.week, group.portions)
@@ -76,7 +78,7 @@ pub live family = List.filled_by(@kin.size, at => at).filter(at => @kin[at] != :
 
 // The lit legs that inherited what's being traced. A group's delay may have inherited other
 // minutes.
-pub live heirs = @family.filter(at => @chosen is not none or @kin[at] == :descendant)
+pub live heirs = @family.filter(at => @chosen_flight is not none or @kin[at] == :descendant)
 
 // In a large fleet, a delay's lanes may be too far apart to see together.
 pub var hides_unlit_lanes = false
@@ -105,10 +107,15 @@ pub fn reopen_pasted() {
 fn start_over() {
   @brushed = none
   @axis = opening_frame(source.week)
-  choose(worst_origin(source.week))
+  @choice = opening_choice()
 }
 
-pub fn choose(leg: Size?) { @choice = leg.map(at => Choice.flight(at)) }
+// A week opens with its worst delay lit up.
+fn opening_choice() -> Choice? { worst_origin(source.week).map(at => Choice.flight(at)) }
+
+pub fn stop_tracing() { @choice = none }
+
+pub fn choose_flight(leg: Size) { @choice = Choice.flight(leg) }
 
 pub fn choose_group(culprit: Culprit) {
   @choice = Choice.group(culprit)
@@ -124,49 +131,62 @@ pub fn zoom(scale: F64) {
   move(pivot, pivot, scale)
 }
 
+pub fn fit_all_days() { @axis = Axis.over(source.days) }
+
 pub fn hide_unlit_lanes(hides: Bool) { @hides_unlit_lanes = hides }
 
 pub fn set_scope(wanted: Scope) {
   @scope = wanted
-  follow_group()
+  follow_or_drop_group()
 }
 
 pub fn set_turns(wanted: Turns) {
   source.set_turns(wanted)
-  follow_group()
+  follow_or_drop_group()
 }
 
 pub fn group_by(wanted: Grouping) {
-  if wanted != @grouping and @choice is some(:group(_)) { @choice = none }
+  if wanted != @grouping and @choice is some(:group(_)) { stop_tracing() }
   @grouping = wanted
 }
 
-pub fn brush(wanted: Period?) { @brushed = wanted }
+// Shows a period that a drag is passing through. A chosen group outlasts it, even if it isn't in
+// that period's ranking.
+pub fn preview_period(wanted: Period?) { @brushed = wanted }
 
-pub fn clear_period() {
-  brush(none)
-  follow_group()
+// Settles on a period, without taking the lanes there.
+pub fn choose_period(wanted: Period?) {
+  @brushed = wanted
+  follow_or_drop_group()
 }
 
-// Keeps a chosen group's largest delay in view, or drops the group if it has left the ranking. A
-// drag calls this only as it ends, so that the group outlasts the periods on the way.
-pub fn follow_group() {
+pub fn clear_period() { choose_period(none) }
+
+// Settles on a period and takes the lanes there, which ends a trace that's left behind.
+pub fn go_to_period(wanted: Period?) {
+  @brushed = wanted
+  @axis = frame_days(source.week, @period)
+  follow_or_drop_group()
+  drop_flight_left_behind()
+}
+
+// Keeps a chosen group's largest delay in view, or drops the group if it has left the ranking.
+fn follow_or_drop_group() {
   if @choice is not some(:group(_)) { return }
-  at = @anchor else return choose(none)
+  at = @anchor else return stop_tracing()
   @axis = frame_flight(source.week, source.week.legs[at].flight, @axis)
 }
 
-// A flight's trace that's left behind is dropped, or it would dim every flight in view.
-pub fn frame_period() {
-  @axis = frame_days(source.week, @period)
-  if @chosen is none { return follow_group() }
+// A trace that's wholly out of view would dim every flight that's in it.
+fn drop_flight_left_behind() {
+  if @chosen_flight is none { return }
   lit_times = @family.map(at => source.week.legs[at].flight.actual)
-  if not lit_times.any(it => @axis.shows(it.departure, it.arrival)) { choose(none) }
+  if not lit_times.any(it => @axis.shows(it.departure, it.arrival)) { stop_tracing() }
 }
 
 // Chooses a flight from outside the timeline, which then has to bring it into view.
 pub fn go_to(leg: Size) {
-  choose(leg)
+  choose_flight(leg)
   reveal_leg(leg)
 }
 

@@ -29,7 +29,7 @@ pub fn Axis.within(self, bounds: Period) -> Axis {
 }
 
 // Magnifies by `scale`, and brings the time that was at `from` to `to`. Those two are fractions of
-// the drawing's width.
+// the drawing's width. A scale of 0, which the 0 key asks for, zooms all the way out.
 pub fn Axis.moved(self, from: F64, to: F64, scale: F64, bounds: Period) -> Axis {
   if scale <= 0.0 { return Axis.over(bounds) }
   length = Axis { start: @start, length: @length / scale }.within(bounds).length

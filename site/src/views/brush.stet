@@ -9,7 +9,7 @@ const click_slack_pixels = 3.0
 data Stroke { pointer: Int, x: F64, anchor: Minute, before: Period?, has_moved: Bool = false }
 
 // A click with no drag takes the whole hour or day that it's in, as `click_unit` says.
-pub view Brush(axis: Axis, click_unit: Int, on.finish) {
+pub view Brush(axis: Axis, click_unit: Int, on.choose: Period?) {
   var stroke: Stroke? = none
 
   fn begin(event: PointerEvent) {
@@ -27,18 +27,18 @@ pub view Brush(axis: Axis, click_unit: Int, on.finish) {
     if held.pointer != event.id { return }
     if not held.has_moved and (event.x - held.x).abs() <= click_slack_pixels { return }
     @stroke = Stroke { ..held, has_moved: true }
-    focus.brush(covering(held.anchor, minute_under(event, axis), hour))
+    focus.preview_period(covering(held.anchor, minute_under(event, axis), hour))
   }
 
   fn finish(event: PointerEvent) {
     if @stroke?.pointer != event.id { return }
     held = @stroke.take() else return
-    if not held.has_moved { focus.brush(covering(held.anchor, held.anchor, click_unit)) }
-    on.finish()
+    clicked = covering(held.anchor, held.anchor, click_unit)
+    on.choose(if held.has_moved { focus.brushed } else { clicked })
   }
 
   fn abandon() {
-    if @stroke.take() is some(held) { focus.brush(held.before) }
+    if @stroke.take() is some(held) { focus.preview_period(held.before) }
   }
 
   <div

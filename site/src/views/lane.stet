@@ -54,13 +54,13 @@ view Bar(leg: Leg, at: Size, on.press) {
   <button
     class="plain bar {tone(leg, is_lit)}"
     tabindex="-1"
-    aria-pressed={focus.chosen == at}
+    aria-pressed={focus.chosen_flight == at}
     aria-label={words.name(flight)}
     data-tip="{flight.number} {words.route(flight)} · {words.verdict(leg)} {flight.note}"
     style.left="{focus.axis.place(flight.actual.departure)}%"
     style.width="{focus.axis.width_of(flight.actual.arrival - flight.actual.departure)}%"
     on.pointerdown={if event.button == 0 { on.press() }}
-    on.click={if event.click_count == 0 { focus.choose(at) }}
+    on.click={if event.click_count == 0 { focus.choose_flight(at) }}
   >
     <span class="code">{flight.number}</span>
     <span class="route">{words.route(flight)}</span>

@@ -35,7 +35,7 @@ pub view Overview() {
         style.left="{@whole.place(focus.axis.minute_at(0.0))}%"
         style.width="{focus.axis.length * 100.0 / @whole.length}%"
       ></div>
-      <Brush axis={@whole} click_unit={day} on.finish={focus.frame_period()}/>
+      <Brush axis={@whole} click_unit={day} on.choose={focus.go_to_period(value)}/>
     </div>
     <PeriodSlider/>
   </section>
@@ -91,10 +91,7 @@ view DayButtons() {
         class="plain"
         aria-label={words.short_day(midnight)}
         aria-pressed={focus.brushed == period}
-        on.click={
-          focus.brush(period)
-          focus.frame_period()
-        }
+        on.click={focus.go_to_period(period)}
       >
         if is_crowded { "{words.date_of(midnight).day}" } else { {words.short_day(midnight)} }
       </button>
@@ -115,7 +112,8 @@ view PeriodSlider() {
   fn slide() {
     first = source.days.start
     if @range.low < @range.high {
-      focus.brush(Period { start: first + @range.low * hour, end: first + @range.high * hour })
+      (start, end) = (first + @range.low * hour, first + @range.high * hour)
+      focus.preview_period(Period { start, end })
     }
 
     show_period()
@@ -135,6 +133,6 @@ view PeriodSlider() {
     max={source.days.length() / hour}
     value={edit @range}
     on.input={slide()}
-    on.change={focus.frame_period()}
+    on.change={focus.go_to_period(focus.brushed)}
   />
 }

@@ -38,7 +38,7 @@ pub view Timeline() {
       <div class="corner">{words.short_day(focus.axis.minute_at(0.0))}</div>
       <div class="ruler">
         <Ruler ticks={@ticks}/>
-        <Brush axis={focus.axis} click_unit={hour} on.finish={focus.follow_group()}/>
+        <Brush axis={focus.axis} click_unit={hour} on.choose={focus.choose_period(value)}/>
       </div>
     </div>
     <Plot pressed={edit @pressed}>
@@ -81,7 +81,9 @@ view Plot(edit pressed: Size?, children: view()) {
     on.pointerdown={if event.button == 0 { @pointers.press(event) }}
     on.pointermove={if @pointers.move(event) is some(motion) { follow(motion, event.width) }}
     on.pointerup={
-      if @pointers.lift(event) { focus.choose(@pressed) }
+      if @pointers.lift(event) {
+        if @pressed is some(at) { focus.choose_flight(at) } else { focus.stop_tracing() }
+      }
       @pressed = none
     }
     on.pointercancel={
@@ -138,7 +140,7 @@ pub view LaneControls() {
     >
       <Icon name={icons.zoom_in}/>
     </button>
-    <button class="ghost small" disabled={shows_all} on.click={focus.zoom(0.0)}>
+    <button class="ghost small" disabled={shows_all} on.click={focus.fit_all_days()}>
       "Fit all days"
     </button>
   </div>

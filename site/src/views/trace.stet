@@ -20,7 +20,7 @@ pub view Trace() {
     aria-label="The chosen {if focus.chosen_group is none { "flight" } else { focus.grouping.name }}"
     tabindex="-1"
   >
-    if focus.chosen is some(at) and source.week.legs.get(at) is some(leg) {
+    if focus.chosen_flight is some(at) and source.week.legs.get(at) is some(leg) {
       <Heading flight={leg.flight}/>
       <div class="parts">
         <div>
@@ -64,7 +64,7 @@ view Heading(flight: Flight) {
 }
 
 pub view StopButton() {
-  <button class="ghost icon small" aria-label="Stop tracing" on.click={focus.choose(none)}>
+  <button class="ghost icon small" aria-label="Stop tracing" on.click={focus.stop_tracing()}>
     <Icon name={icons.x}/>
   </button>
 }
@@ -112,7 +112,7 @@ pub view TraceButton(leg: Size, name: Str) {
   <button
     class="plain row-link"
     aria-label="Trace {name}"
-    aria-current={if focus.chosen == leg { some("true") } else { none }}
+    aria-current={if focus.chosen_flight == leg { some("true") } else { none }}
     on.click={focus.go_to(leg)}
   >
     {name}
