@@ -1,7 +1,8 @@
 // What the analyst is looking at.
+import ./choice { Choice }
 import ./input/invented { Story }
 import ./rules/axis { Axis }
-import ./rules/culprits { Blame, Culprit, blame_airports, blame_reasons }
+import ./rules/culprits { Blame, blame_airports, blame_reasons }
 import ./rules/family { Kin, kin_of }
 import ./rules/footprint { Delay, delays_in, kin_in }
 import ./rules/framing { frame_days, frame_flight, opening_frame, worst_origin }
@@ -41,10 +42,8 @@ pub live groups: List<Group> = if @blames is some(blames) {
   []
 }
 
-type Choice = flight(Size) | group(Culprit)
-
 // What's being traced.
-var choice = opening_choice()
+pub var choice = opening_choice()
 
 // The position of the flight that's being traced.
 pub live chosen_flight: Size? = if @choice is some(:flight(at)) { at } else { none }
@@ -117,11 +116,6 @@ pub fn stop_tracing() { @choice = none }
 
 pub fn choose_flight(leg: Size) { @choice = Choice.flight(leg) }
 
-pub fn choose_group(culprit: Culprit) {
-  @choice = Choice.group(culprit)
-  if @anchor is some(at) { reveal_leg(at) }
-}
-
 pub fn move(from: F64, to: F64, scale: F64) { @axis = @axis.moved(from, to, scale, source.days) }
 
 // Zooms about the anchor if that's in view, and otherwise about the middle.
@@ -184,13 +178,10 @@ fn drop_flight_left_behind() {
   if not lit_times.any(it => @axis.shows(it.departure, it.arrival)) { stop_tracing() }
 }
 
-// Chooses a flight from outside the timeline, which then has to bring it into view.
-pub fn go_to(leg: Size) {
-  choose_flight(leg)
-  reveal_leg(leg)
-}
-
-fn reveal_leg(leg: Size) {
-  @axis = frame_flight(source.week, source.week.legs[leg].flight, @axis)
-  Window.reveal_row("lanes", source.week.legs[leg].flight.aircraft)
+// Chooses a flight or a group from outside the timeline, which then has to bring it into view.
+pub fn go_to(wanted: Choice) {
+  @choice = wanted
+  flight = source.week.legs[@anchor else return].flight
+  @axis = frame_flight(source.week, flight, @axis)
+  Window.reveal_row("lanes", flight.aircraft)
 }

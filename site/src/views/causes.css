@@ -5,5 +5,4 @@
 .ranking { max-height: max(24rem, 100dvh - 26.8rem) }
 small { display: block; font-size: .72rem; color: var(--muted-foreground) }
 .share { height: 3px; min-width: 1px; margin-left: auto; background: var(--new) }
-.row-link { min-height: 0; padding: 0; white-space: normal; overflow-wrap: anywhere; text-align: start; font-size: .82rem; font-weight: 600; cursor: pointer }
 h2 { flex: 1 }

@@ -4,14 +4,13 @@ import icons { Icon }
 import extra/data_table { column }
 import ../focus { Grouping }
 import ../report { CauseRow, ranking_to_csv }
-import ../rules/culprits { Culprit }
 import ../rules/groups { Group }
 import ../rules/ranking { Cause, Scope, rank }
 import ../rules/week { Week }
 import ../source
 import ../words
+import ./buttons { TraceButton }
 import ./screen
-import ./trace { TraceButton }
 
 table label(scope: Scope) -> Str {
   :started => "Started in this period"
@@ -102,11 +101,13 @@ view Ranking() {
     view cell(row, field) {
       match field {
         "name" if focus.grouping == :flight => {
-          <TraceButton leg={row.at} name={row.name}/>
+          <TraceButton choice={:flight(row.at)} name={row.name}/>
           <small>{row.detail}</small>
         }
         "name" => {
-          if focus.groups.get(row.at) is some(group) { <GroupButton culprit={group.culprit}/> }
+          if focus.groups.get(row.at) is some(group) {
+            <TraceButton choice={:group(group.culprit)} name={row.name}/>
+          }
           <small>
             if screen.is_narrow { "{row.own.with_commas()} own · " }
             {row.detail}
@@ -118,18 +119,6 @@ view Ranking() {
       }
     }
   </data_table.Table>
-}
-
-// Makes the table row that it's in trace a reason or an airport.
-view GroupButton(culprit: Culprit) {
-  <button
-    class="plain row-link"
-    aria-label="Trace {culprit.title()}"
-    aria-current={if focus.chosen_group?.culprit == culprit { some("true") } else { none }}
-    on.click={focus.choose_group(culprit)}
-  >
-    {culprit.title()}
-  </button>
 }
 
 view Total(minutes: Int, most: Int) {

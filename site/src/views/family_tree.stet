@@ -25,7 +25,8 @@ pub view FamilyTree(chosen: Size) {
 }
 
 fn go_to(id: Str) {
-  focus.go_to(id.to_int() else panic("an item's id is its leg's position"))
+  at = id.to_int() else panic("an item's id is its leg's position")
+  focus.go_to(:flight(at))
 }
 
 fn item_for(leg: Leg, at: Size) -> trees.Item {

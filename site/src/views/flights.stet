@@ -7,8 +7,8 @@ import ../focus
 import ../report { flight_rows, to_csv }
 import ../source
 import ../words
+import ./buttons { TraceButton }
 import ./timeline { LaneControls, Timeline }
-import ./trace { TraceButton }
 
 table Layout | title: Str {
   lanes      | "Aircraft lanes"
@@ -82,7 +82,7 @@ view FlightTable() {
   >
     view cell(row, field) {
       match field {
-        "flight" => <TraceButton leg={row.leg} name={row.flight}/>
+        "flight" => <TraceButton choice={:flight(row.leg)} name={row.flight}/>
         "due" => "{words.short_day(row.due)} {words.clock(row.due)}"
         "crew" => <Crews cell={row.crew}/>
         "inherited" if row.inherited > 0 => {

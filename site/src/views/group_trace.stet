@@ -8,7 +8,7 @@ import ../rules/footprint { Delay, last_departure }
 import ../rules/groups { Group }
 import ../source
 import ../words
-import ./trace { FlightLink, StopButton, TraceButton }
+import ./buttons { FlightLink, StopButton, TraceButton }
 
 data DelayRow { leg: Int, flight: Text, detail: Text, minutes: Int }
 DelayRow is fields.Fields
@@ -65,7 +65,8 @@ view Delays() {
   <data_table.Table class="delays" table={@table} label="Its delays" cards={false}>
     view cell(row, field) {
       if field == "flight" {
-        <TraceButton leg={row.leg} name={row.flight}/> " " <span class="hint">{row.detail}</span>
+        <TraceButton choice={:flight(row.leg)} name={row.flight}/> " "
+        <span class="hint">{row.detail}</span>
       } else {
         {row.minutes.with_commas()}
       }

@@ -3,7 +3,5 @@
 ul { margin: 0 0 .6rem; padding: 0; list-style: none; font-size: .8rem }
 li { display: flex; gap: .5rem; margin: 0 0 .2rem }
 li :global(svg) { flex: none; margin-top: .15em; color: var(--tone) }
-.link { font-size: inherit }
 .origins { max-height: 7rem; overflow: auto }
 .origins b { flex: none; min-width: 3.2rem }
-.row-link { min-height: 0; padding: 0; font-size: .82rem; font-weight: 600; cursor: pointer }

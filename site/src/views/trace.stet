@@ -8,6 +8,7 @@ import ../rules/totals { Totals }
 import ../rules/week { Leg }
 import ../source
 import ../words
+import ./buttons { FlightLink, StopButton }
 import ./family_tree { FamilyTree }
 import ./group_trace { GroupTrace }
 import ./mix { Breakdown }
@@ -63,12 +64,6 @@ view Heading(flight: Flight) {
   </header>
 }
 
-pub view StopButton() {
-  <button class="ghost icon small" aria-label="Stop tracing" on.click={focus.stop_tracing()}>
-    <Icon name={icons.x}/>
-  </button>
-}
-
 view Arrival(leg: Leg, resource: Resource, name: Str, inbound: Inbound?) {
   <li class={if resource == :plane { "plane" } else { "crew" }}>
     <Icon name={if resource == :plane { icons.plane } else { icons.users }}/>
@@ -101,22 +96,6 @@ view Origins(leg: Leg) {
       </li>
     }
   </ul>
-}
-
-pub view FlightLink(at: Size) {
-  <button class="link" on.click={focus.go_to(at)}>{source.week.legs[at].flight.number}</button>
-}
-
-// Makes the table row that it's in trace a flight.
-pub view TraceButton(leg: Size, name: Str) {
-  <button
-    class="plain row-link"
-    aria-label="Trace {name}"
-    aria-current={if focus.chosen_flight == leg { some("true") } else { none }}
-    on.click={focus.go_to(leg)}
-  >
-    {name}
-  </button>
 }
 
 fn span(times: Times, due: Minute) -> Text {
