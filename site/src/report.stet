@@ -1,13 +1,16 @@
 // The results as a row for each flight or each cause, to show in a table or to save.
 import csv
 import fields
+import ./choice { Choice }
 import ./input/names { join_crews }
 import ./rules/flight { Minute }
+import ./rules/groups { Group }
 import ./rules/period { Period }
-import ./rules/ranking { Scope }
+import ./rules/ranking { Cause, Scope }
 import ./rules/week { Leg, Week }
 import ./words
 
+// A row of the table of flights. `leg` is the flight's position in the week.
 pub data FlightRow {
   leg: Int,
   flight: Text,
@@ -25,10 +28,10 @@ pub data FlightRow {
 
 pub FlightRow is fields.Fields
 
-// `at` is a flight's position in the week, or a group's in the ranking.
+// A row of the ranking. `choice` is what a click on it traces.
 pub data CauseRow {
   id: Text,
-  at: Int,
+  choice: Choice,
   name: Text,
   detail: Text,
   own: Int,
@@ -62,6 +65,44 @@ pub fn flight_rows(week: Week, period: Period) -> List<FlightRow> {
   }
 
   rows
+}
+
+pub fn CauseRow.of_flight(cause: Cause, week: Week) -> CauseRow {
+  flight = week.legs[cause.origin].flight
+  var details = List<Text>()
+  if not flight.note.is_empty() { details.push(flight.note) }
+  if flight.lost_en_route() > 0 { details.push("lost {flight.lost_en_route()} en route") }
+  if cause.flights_hit > 0 {
+    details.push("hit {cause.flights_hit.with_noun("flight", "flights")}")
+  }
+
+  CauseRow {
+    id: "{cause.origin}",
+    choice: :flight(cause.origin),
+    name: words.name(flight),
+    detail: details.join(" · "),
+    own: cause.own,
+    knock_on: cause.knock_on,
+    total: cause.total(),
+    delays: 1,
+    flights_hit: cause.flights_hit,
+  }
+}
+
+pub fn CauseRow.of_group(group: Group) -> CauseRow {
+  (delays, hit) =
+    (group.delays.with_noun("delay", "delays"), group.flights_hit.with_noun("flight", "flights"))
+  CauseRow {
+    id: group.culprit.title(),
+    choice: :group(group.culprit),
+    name: group.culprit.title(),
+    detail: "{delays} · hit {hit}",
+    own: group.own,
+    knock_on: group.knock_on,
+    total: group.total(),
+    delays: group.delays,
+    flights_hit: group.flights_hit,
+  }
 }
 
 // The file has all that was read as well as the results, so it can be opened here again.

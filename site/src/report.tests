@@ -95,7 +95,7 @@ test "the ranking's download guards a name just as the flights' download guards 
   name = pieces.map(it => it.saved).join("")
   row = CauseRow {
     id: "",
-    at: 0,
+    choice: :flight(0),
     name,
     detail: "",
     own: 1,

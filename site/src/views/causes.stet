@@ -4,11 +4,8 @@ import icons { Icon }
 import extra/data_table { column }
 import ../focus { Grouping }
 import ../report { CauseRow, ranking_to_csv }
-import ../rules/groups { Group }
-import ../rules/ranking { Cause, Scope, rank }
-import ../rules/week { Week }
+import ../rules/ranking { Scope, rank }
 import ../source
-import ../words
 import ./buttons { TraceButton }
 import ./screen
 
@@ -23,9 +20,9 @@ table explanation(scope: Scope) -> Str {
 }
 
 live cause_rows: List<CauseRow> = if focus.grouping == :flight {
-  rank(source.week, focus.period, focus.scope).map(cause => flight_row(cause, source.week))
+  rank(source.week, focus.period, focus.scope).map(cause => CauseRow.of_flight(cause, source.week))
 } else {
-  List.filled_by(focus.groups.size, at => group_row(focus.groups[at], at))
+  focus.groups.map(group => CauseRow.of_group(group))
 }
 
 pub view Causes() {
@@ -100,16 +97,10 @@ view Ranking() {
   >
     view cell(row, field) {
       match field {
-        "name" if focus.grouping == :flight => {
-          <TraceButton choice={:flight(row.at)} name={row.name}/>
-          <small>{row.detail}</small>
-        }
         "name" => {
-          if focus.groups.get(row.at) is some(group) {
-            <TraceButton choice={:group(group.culprit)} name={row.name}/>
-          }
+          <TraceButton choice={row.choice} name={row.name}/>
           <small>
-            if screen.is_narrow { "{row.own.with_commas()} own · " }
+            if screen.is_narrow and row.choice is :group(_) { "{row.own.with_commas()} own · " }
             {row.detail}
           </small>
         }
@@ -124,42 +115,4 @@ view Ranking() {
 view Total(minutes: Int, most: Int) {
   <b>{minutes.with_commas()}</b>
   <div class="share" style.width="{minutes * 100 / most}%"></div>
-}
-
-fn flight_row(cause: Cause, week: Week) -> CauseRow {
-  flight = week.legs[cause.origin].flight
-  var details = List<Text>()
-  if not flight.note.is_empty() { details.push(flight.note) }
-  if flight.lost_en_route() > 0 { details.push("lost {flight.lost_en_route()} en route") }
-  if cause.flights_hit > 0 {
-    details.push("hit {cause.flights_hit.with_noun("flight", "flights")}")
-  }
-
-  CauseRow {
-    id: "{cause.origin}",
-    at: cause.origin,
-    name: words.name(flight),
-    detail: details.join(" · "),
-    own: cause.own,
-    knock_on: cause.knock_on,
-    total: cause.total(),
-    delays: 1,
-    flights_hit: cause.flights_hit,
-  }
-}
-
-fn group_row(group: Group, at: Size) -> CauseRow {
-  (delays, hit) =
-    (group.delays.with_noun("delay", "delays"), group.flights_hit.with_noun("flight", "flights"))
-  CauseRow {
-    id: group.culprit.title(),
-    at,
-    name: group.culprit.title(),
-    detail: "{delays} · hit {hit}",
-    own: group.own,
-    knock_on: group.knock_on,
-    total: group.total(),
-    delays: group.delays,
-    flights_hit: group.flights_hit,
-  }
 }
