@@ -7,6 +7,7 @@ import ../report { CauseRow, ranking_to_csv }
 import ../rules/ranking { Scope, rank }
 import ../source
 import ./buttons { TraceButton }
+import ./first_row { BackToFirstRow }
 import ./screen
 
 table label(scope: Scope) -> Str {
@@ -80,14 +81,6 @@ view Ranking() {
   live table =
     data_table.table(@cause_rows, row => row.id, @columns, default_sort: "-total", is_paged: false)
 
-  // A key would also do this, but would lose the order that was chosen for the table.
-  task show_first_row {
-    restart on source.settings, source.turns, focus.period, focus.scope
-
-    await next_draw()
-    document.element("div.ranking").scroll_top = 0
-  }
-
   <data_table.Table
     class="ranking"
     table={@table}
@@ -110,6 +103,7 @@ view Ranking() {
       }
     }
   </data_table.Table>
+  <BackToFirstRow selector="div.ranking" follows_scope={true}/>
 }
 
 view Total(minutes: Int, most: Int) {

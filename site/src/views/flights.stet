@@ -8,6 +8,7 @@ import ../report { flight_rows, to_csv }
 import ../source
 import ../words
 import ./buttons { TraceButton }
+import ./first_row { BackToFirstRow }
 import ./timeline { LaneControls, Timeline }
 
 table Layout | title: Str {
@@ -66,13 +67,6 @@ view FlightTable() {
   live table =
     data_table.table(@rows, row => "{row.leg}", @columns, default_sort: "-delay", is_paged: false)
 
-  task show_first_row {
-    restart on source.settings, source.turns, focus.period
-
-    await next_draw()
-    document.element("div.flight-table").scroll_top = 0
-  }
-
   <DataTable
     class="flight-table"
     table={@table}
@@ -92,6 +86,7 @@ view FlightTable() {
       }
     }
   </DataTable>
+  <BackToFirstRow selector="div.flight-table" follows_scope={false}/>
 }
 
 // A long list wraps after its slashes.

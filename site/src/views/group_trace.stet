@@ -1,6 +1,5 @@
 // The chosen reason or airport: its figures, how long it was felt, and the delays that it's made
 // of.
-import browser
 import fields
 import extra/data_table { column }
 import ../focus
@@ -9,6 +8,7 @@ import ../rules/groups { Group }
 import ../source
 import ../words
 import ./buttons { FlightLink, StopButton, TraceButton }
+import ./first_row { BackToFirstRow }
 
 data DelayRow { leg: Int, flight: Text, detail: Text, minutes: Int }
 DelayRow is fields.Fields
@@ -55,13 +55,6 @@ view Delays() {
   live table =
     data_table.table(@rows, row => "{row.leg}", @columns, default_sort: "-minutes", is_paged: false)
 
-  task show_first_row {
-    restart on source.turns, focus.period, focus.scope
-
-    await next_draw()
-    document.element("div.delays").scroll_top = 0
-  }
-
   <data_table.Table class="delays" table={@table} label="Its delays" cards={false}>
     view cell(row, field) {
       if field == "flight" {
@@ -72,6 +65,7 @@ view Delays() {
       }
     }
   </data_table.Table>
+  <BackToFirstRow selector="div.delays" follows_scope={true}/>
 }
 
 fn row_for(delay: Delay) -> DelayRow {

@@ -116,6 +116,14 @@ test "tracing a row, or letting it go, leaves its table where it was" {
   }
 }
 
+test "started or felt changes nothing in the table of flights, so it stays where it was" {
+  tab = open_wide_tab()
+  tab.click("Table")
+  tab.scroll_by(css(".flight-table"), 0.0, 300.0)
+  tab.click("Felt in this period")
+  expect scrolled(tab, ".flight-table") == 300.0
+}
+
 test "the ranking keeps the order that was chosen for it when the period changes" {
   tab = open_wide_tab()
   tab.click("Own")
