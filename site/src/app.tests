@@ -12,6 +12,12 @@ test "the page opens on an invented week, with a lane for each aircraft" {
   expect tab.texts(css(".trace header .badge")) == ["Fog at EDI"]
 }
 
+test "the foggy week's summary has its delay, and its inherited, new and absorbed minutes" {
+  tab = open_tab("/")
+  expect tab.is_visible("10,428 min of departure delay")
+  expect tab.texts(css(".summary dd")) == ["7,018", "1,033", "2,377", "4,796"]
+}
+
 test "the page and its ranking fit a phone" {
   tab = open_tab("/")
   tab.resize(390, 400)

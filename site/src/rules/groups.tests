@@ -32,8 +32,9 @@ test "ties are in alphabetical order, whatever their case, accents and invisible
     == ["\u{200e}bags", "Équipage", "fog", "No reason given", "Slot"]
 }
 
-// The ticket's rules, followed for one row and one pair of flights at a time. Returns the minutes
-// in the row that started on `origin` and fell on `at`.
+// Returns the minutes in one row that started on `origin` and fell on `at`. A reason has all that
+// started on a flight with its note. An airport has the gate's part, to the nearest minute, and the
+// rest is en route.
 fn plain_minutes(week: Week, title: Str, by_airport: Bool, origin: Size, at: Size) -> Int {
   (flight, at_gate) = (week.legs[origin].flight, week.legs[origin].split.new)
   share = week.legs[at].shares.first_where(it => it.origin == origin)?.minutes else 0

@@ -213,8 +213,10 @@ pub proof fn order_changes_no_split(
   prove longest_hold(flight, plane, crews) == longest_hold(flight, plane, reordered)
 }
 
-// With one crew or none, these are all the rules as they stood before a flight could have several.
-pub proof fn one_crew_is_split_as_before(
+// With one crew or none, a fair split adds up, and its inherited minutes are the wait for the late
+// one that was ready last, which is the plane in a tie. The absorbed minutes are the worse lateness
+// of the two, less the longer wait.
+pub proof fn one_crew_is_credited_if_ready_after_the_plane(
   parts: Split,
   flight: Flight,
   plane: Inbound?,

@@ -246,6 +246,7 @@ fn hand_down(parent: Leg, at: Size, inherited: Int) -> List<Share> {
 }
 
 // The brief's rule for a late plane and a late crew, in terms of nothing but the flights' times.
+// It's for a flight with just one crew. `is_fair` and `no_crew_is_overlooked` cover any number.
 pub proof fn the_last_ready_is_credited(
   week: Week,
   at: Size,

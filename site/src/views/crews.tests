@@ -92,12 +92,6 @@ test "a thing to check names the one crew that it's about" {
     == ["B, Mon 1 07:30: crew Y was still on A, so it passes on no delay."]
 }
 
-test "the foggy week has the figures that it had when a flight had one crew" {
-  tab = open_tab("/")
-  expect tab.is_visible("10,428 min of departure delay")
-  expect tab.texts(css(".summary dd")) == ["7,018", "1,033", "2,377", "4,796"]
-}
-
 test "of two crews that came off the same flight, one is credited, and the minutes count once" {
   tab = open_noted([flight_a, flight_b.replace("X/Z", "Y/X")])
   expect minutes_of(tab, "B, Mon 1 07:30") == ["0", "55", "0", "5"]
