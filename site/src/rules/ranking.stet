@@ -1,6 +1,6 @@
 // Ranks the original delays by the minutes of departure delay that each one caused.
 import ./period { Period }
-import ./shares { Share, has_each_origin_once, owed_to }
+import ./shares { Share, are_oldest_first, owed_to }
 import ./week { Leg, Week }
 
 // There are two things to ask about a period. `started` takes the delays that began in it, and
@@ -110,7 +110,7 @@ fn all_causes(week: Week, period: Period, scope: Scope) -> List<Cause> {
 }
 
 fn charge(edit causes: List<Cause>, shares: [Share]) {
-  proved require has_each_origin_once(shares)
+  proved require are_oldest_first(shares)
   proved require every i in 0..causes.size { causes[i].origin == i }
   claim causes.size == old causes.size
   claim causes.sum(caused) == (old causes).sum(caused) + shares.sum(it => it.minutes)

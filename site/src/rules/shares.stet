@@ -8,7 +8,7 @@ pub data Share { origin: Size, minutes: Int } where minutes >= 0
 // dropped.
 pub fn shrink(shares: [Share], kept: Int) -> List<Share> {
   proved require 0 < kept <= shares.sum(it => it.minutes)
-  proved require has_each_origin_once(shares) and are_oldest_first(shares)
+  proved require are_oldest_first(shares)
   claim result.sum(it => it.minutes) == kept
   claim every part in result {
     any share in shares {
@@ -16,7 +16,7 @@ pub fn shrink(shares: [Share], kept: Int) -> List<Share> {
     }
   }
 
-  claim has_each_origin_once(result) and are_oldest_first(result)
+  claim are_oldest_first(result)
   claim every origin: Size {
     is_in_proportion(
       owed_to(origin, result),
@@ -49,7 +49,7 @@ pub fn shrink(shares: [Share], kept: Int) -> List<Share> {
       }
     }
 
-    invariant has_each_origin_once(parts) and are_oldest_first(parts)
+    invariant are_oldest_first(parts)
     invariant every origin: Size {
       is_in_proportion(owed_to(origin, parts), owed_to(origin, shares[..at]), kept, whole)
     }
@@ -80,13 +80,12 @@ pub spec fn owed_up_to(newest: Int, shares: [Share]) -> Int {
   shares.sum(share => if share.origin <= newest { share.minutes } else { 0 })
 }
 
+// The order is strict, so no origin has two shares.
 pub spec fn are_oldest_first(shares: [Share]) -> Bool {
   every later in 0..shares.size {
     every earlier in 0..later { shares[earlier].origin < shares[later].origin }
   }
 }
-
-pub spec fn has_each_origin_once(shares: [Share]) -> Bool { shares.all_distinct(it => it.origin) }
 
 // Whether `part` is less than a minute from `minutes * kept / whole`, taken exactly.
 pub spec fn is_in_proportion(part: Int, minutes: Int, kept: Int, whole: Int) -> Bool {

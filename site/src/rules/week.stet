@@ -2,8 +2,7 @@
 import json { Json }
 import ./flight { Flight }
 import ./shares {
-  Share, are_oldest_first, has_each_origin_once, is_in_proportion, is_nearest, owed_to, owed_up_to,
-  shrink,
+  Share, are_oldest_first, is_in_proportion, is_nearest, owed_to, owed_up_to, shrink,
 }
 import ./split {
   Inbound, Resource, Split, inbound, is_fair, landed_late, order_changes_no_split, ready_at, split,
@@ -27,7 +26,7 @@ pub type Leg {
 }
   claim is_fair(@split, @flight, @plane, @crews)
   claim @shares.sum(it => it.minutes) == @split.inherited
-  claim has_each_origin_once(@shares) and are_oldest_first(@shares)
+  claim are_oldest_first(@shares)
 
 // The position of the flight that this one inherited its delay from.
 pub fn Leg.parent(self) -> Size? { @split.source?.leg }
