@@ -31,7 +31,7 @@ pub FlightRow is fields.Fields
 // A row of the ranking. `choice` is what a click on it traces.
 pub data CauseRow {
   id: Text,
-  choice: Choice,
+  choice: Choice?,
   name: Text,
   detail: Text,
   own: Int,
@@ -41,7 +41,9 @@ pub data CauseRow {
   flights_hit: Int,
 }
 
-pub CauseRow is fields.Fields
+// Sorting a long ranking is slower if the table goes through each row's choice. Every row has one,
+// but a field that's skipped has to be optional.
+pub CauseRow is fields.Fields { skip choice }
 
 pub fn flight_rows(week: Week, period: Period) -> List<FlightRow> {
   var rows = List<FlightRow>()

@@ -91,9 +91,9 @@ view Ranking() {
     view cell(row, field) {
       match field {
         "name" => {
-          <TraceButton choice={row.choice} name={row.name}/>
+          if row.choice is some(choice) { <TraceButton choice={choice} name={row.name}/> }
           <small>
-            if screen.is_narrow and row.choice is :group(_) { "{row.own.with_commas()} own · " }
+            if screen.is_narrow and focus.grouping != :flight { "{row.own.with_commas()} own · " }
             {row.detail}
           </small>
         }
