@@ -5,7 +5,7 @@ import ../focus
 import ../source
 
 // Makes the table row that it's in trace a flight or a group. A group's name is a whole note or
-// airport, of any length, so it wraps.
+// airport, of any length, so it may wrap even inside a word.
 pub view TraceButton(choice: Choice, name: Str) {
   <button
     class="plain row-link"
